@@ -1,0 +1,20 @@
+# Notes
+
+## Open questions
+- **May a move cut off one inn, as long as the other can be reached?** The spec only asks for "a
+  bed". In a simulation with just that rule, the first innkeeper won about three duels in four, and
+  nearly every duel was settled by walling off an inn. So the rule here is stricter: every corner
+  keeps a way to *each* inn, even a corner that he can't get to.
+- **May a piece stand on a street that ends at an inn?** The spec doesn't say. Here it may not,
+  since with blocked doors the simulated walks were three to six times as long, and the odds moved less.
+- **How many pieces are there?** The spec doesn't say. Each innkeeper has two gates and three signs.
+
+## Rules that must always hold
+1. No move leaves the sleepwalker anywhere he can't reach a bed.
+2. He only walks one block at a time, never through a gate or against a sign, and he stays in the
+   first inn that he reaches.
+3. He picks evenly among the open exits.
+4. Neither side can learn where he'll turn next.
+5. The odds that I'm shown are his true odds on the map as it stands.
+6. The computer plays by my rules, and picks the move that's best by the odds that I'm shown.
+7. We take turns, a piece is used only once, and a refused move costs me nothing.
