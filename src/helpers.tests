@@ -13,7 +13,6 @@ pub fn uniform_layout(street: Street) -> Layout {
 pub fn lay(edit map: Layout, path: Str, street: Street) {
   stops = path.words().map(name => at(name))
   for index in 1..stops.size {
-    block = grid.block_between(stops[index - 1], stops[index]) else panic("{path} has a gap")
-    map.streets[block] = street
+    map = map.with_street(stops[index - 1], stops[index], street)
   }
 }

@@ -34,6 +34,12 @@ pub fn Layout.street(self, a: Junction, b: Junction) -> Street {
   @streets[block]
 }
 
+pub fn Layout.with_street(self, a: Junction, b: Junction, street: Street) -> Layout {
+  var changed = self
+  changed.streets[grid.block_between(a, b) else panic("a street joins two neighbors")] = street
+  changed
+}
+
 // The rule for a step: it's one block long, it doesn't leave an inn, and its street is open or
 // points his way.
 pub spec fn Layout.may_walk(self, from: Junction, to: Junction) -> Bool {
