@@ -1,0 +1,92 @@
+// Why it's enough to check the odds against their equations: in a Town, those have only one answer.
+//
+// Take two answers, and a junction where the first is furthest above the second. That gap is the
+// average of the gaps at its exits, so they're all as large, and so on along any walk. Some walk
+// ends at an inn, where the gap is 0. So the first answer is nowhere above the second.
+import ./grid { Junction, junction_count }
+import ./layout { Layout }
+import ./odds { Odds }
+import ./town { Town }
+
+pub proof fn only_one_answer_fits(town: Town, a: Odds, b: Odds, from: Junction) {
+  require a.fit(town.layout), b.fit(town.layout)
+
+  claim a.to_swan[from] * b.nights == b.to_swan[from] * a.nights
+
+  is_never_above(town, a, b, from)
+  is_never_above(town, b, a, from)
+}
+
+// How far `a` is above `b`, over a common denominator.
+spec fn gap(a: Odds, b: Odds, at: Junction) -> Int {
+  a.to_swan[at] * b.nights - b.to_swan[at] * a.nights
+}
+
+spec fn is_widest(a: Odds, b: Odds, at: Junction) -> Bool {
+  every other: Junction { gap(a, b, other) <= gap(a, b, at) }
+}
+
+spec fn widest_up_to(a: Odds, b: Odds, last: Junction) -> Junction {
+  claim every other: Junction {
+    if other <= last { gap(a, b, other) <= gap(a, b, result) }
+  }
+
+  if last == 0 { return 0 }
+  earlier = widest_up_to(a, b, last - 1)
+  if gap(a, b, last) > gap(a, b, earlier) { last } else { earlier }
+}
+
+proof fn is_never_above(town: Town, a: Odds, b: Odds, from: Junction) {
+  require a.fit(town.layout), b.fit(town.layout)
+
+  claim gap(a, b, from) <= 0
+
+  map = town.layout
+  widest = widest_up_to(a, b, junction_count - 1)
+  goal = if map.can_reach(widest, :swan) { map.swan } else { map.bear }
+  stays_widest_on_a_walk(map, a, b, widest, goal, junction_count)
+  prove gap(a, b, goal) == 0
+}
+
+proof fn stays_widest_on_a_walk(
+  map: Layout,
+  a: Odds,
+  b: Odds,
+  from: Junction,
+  goal: Junction,
+  blocks: Int,
+) {
+  require a.fit(map), b.fit(map), is_widest(a, b, from), map.has_walk(from, goal, blocks)
+  decreases blocks
+
+  claim gap(a, b, goal) == gap(a, b, from)
+
+  if from == goal { return }
+  prove every next: Junction {
+    if map.may_walk(from, next) and map.has_walk(next, goal, blocks - 1) {
+      gap(a, b, goal) == gap(a, b, from)
+    }
+  } by {
+    stays_widest_for_a_step(map, a, b, from, next)
+    stays_widest_on_a_walk(map, a, b, next, goal, blocks - 1)
+  }
+}
+
+proof fn stays_widest_for_a_step(map: Layout, a: Odds, b: Odds, from: Junction, next: Junction) {
+  require a.fit(map), b.fit(map), is_widest(a, b, from), map.may_walk(from, next)
+
+  claim gap(a, b, next) == gap(a, b, from)
+
+  exits = map.exits(from)
+  prove exits.has(next)
+  prove exits.sum(to => a.to_swan[to] - a.to_swan[from]) == 0
+  prove exits.sum(to => b.to_swan[to] - b.to_swan[from]) == 0
+  gaps_add_up(a, b, from, exits)
+  prove exits.sum(to => gap(a, b, from) - gap(a, b, to)) == 0
+}
+
+proof fn gaps_add_up(a: Odds, b: Odds, from: Junction, exits: [Junction]) {
+  claim exits.sum(to => gap(a, b, from) - gap(a, b, to))
+    == exits.sum(to => b.to_swan[to] - b.to_swan[from]) * a.nights
+      - exits.sum(to => a.to_swan[to] - a.to_swan[from]) * b.nights
+}
