@@ -1,6 +1,8 @@
-// Ways to set up a map by its junctions' names.
+// Ways to set up maps and moves by the names of their junctions.
+import ./duel { Duel, Move, Placement }
 import ./grid { Junction, block_count }
 import ./layout { Layout, Street }
+import ./town { Town }
 
 pub fn at(name: Str) -> Junction { grid.parse(name) else panic("no junction is called {name}") }
 
@@ -15,4 +17,15 @@ pub fn lay(edit map: Layout, path: Str, street: Street) {
   for index in 1..stops.size {
     map = map.with_street(stops[index - 1], stops[index], street)
   }
+}
+
+// A duel on a full grid, with the sleepwalker at D3.
+pub fn open_duel() -> Duel { Duel.new(Town.of(uniform_layout(:open))) }
+
+pub fn gate(from: Str, to: Str) -> Move {
+  :place(Placement { piece: :gate, from: at(from), to: at(to) })
+}
+
+pub fn sign(from: Str, to: Str) -> Move {
+  :place(Placement { piece: :sign, from: at(from), to: at(to) })
 }

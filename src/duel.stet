@@ -1,0 +1,115 @@
+// The rules of a duel: whose turn it is, which moves are allowed, and where the sleepwalker goes.
+// This is all public knowledge. The dice are kept elsewhere, and each turn is handed one roll.
+import ./dice { Roll }
+import ./grid { Junction }
+import ./layout { Inn, Layout, Street }
+import ./town { Town, Unfit, is_fit }
+
+pub type Piece = gate | sign
+
+// A sign allows walking only from `from` to `to`. For a gate, their order makes no difference.
+pub data Placement { piece: Piece, from: Junction, to: Junction }
+pub type Move = place(Placement) | pass
+
+pub type Refusal = none_left(Piece) | no_street | street_taken | inn_door | unfit(Unfit)
+
+// The pieces that an innkeeper has left.
+pub data Stock { gates: Size = 2, signs: Size = 3 }
+
+pub fn Stock.count(self, piece: Piece) -> Size {
+  if piece is :gate { @gates } else { @signs }
+}
+
+pub fn Stock.is_empty(self) -> Bool { @gates == 0 and @signs == 0 }
+
+pub type Duel {
+  pub readonly town: Town,
+  pub readonly walker: Junction = grid.center,
+  pub readonly turn: Inn = :swan,
+  pub readonly swan_stock: Stock = Stock {},
+  pub readonly bear_stock: Stock = Stock {},
+}
+
+pub fn Duel.new(town: Town) -> Duel { Duel { town } }
+
+pub fn Duel.stock(self, inn: Inn) -> Stock {
+  if inn is :swan { @swan_stock } else { @bear_stock }
+}
+
+// The inn where he has lain down, if he has.
+pub fn Duel.winner(self) -> Inn? { @town.layout.inn_at(@walker) }
+
+// The map as it would be after a move, whether or not that's allowed.
+pub spec fn Duel.map_after(self, move: Move) -> Layout {
+  :place(placed) = move else return @town.layout
+  block = grid.block_between(placed.from, placed.to) else return @town.layout
+  var map = @town.layout
+  map.streets[block] = if placed.piece is :gate { :gated } else { :one_way(placed.to) }
+  map
+}
+
+pub spec fn Duel.allows(self, move: Move) -> Bool {
+  :place(placed) = move else return true
+  map = @town.layout
+  @stock(@turn).count(placed.piece) > 0
+    and map.street(placed.from, placed.to) == :open
+    and map.inn_at(placed.from) is none
+    and map.inn_at(placed.to) is none
+    and is_fit(@map_after(move))
+}
+
+// Tries a move out for the innkeeper whose turn it is, without making it.
+pub fn Duel.town_after(self, move: Move) -> Town {
+  claim succeeds == @allows(move)
+  claim if succeeds { result.layout == @map_after(move) }
+
+  :place(Placement { piece, from, to }) = move else return @town
+  map = @town.layout
+  if @stock(@turn).count(piece) == 0 { fail Refusal.none_left(piece) }
+  match map.street(from, to) {
+    :missing => fail Refusal.no_street
+    :gated | :one_way(_) => fail Refusal.street_taken
+    :open => {}
+  }
+
+  if map.inn_at(from) is not none or map.inn_at(to) is not none { fail Refusal.inn_door }
+  street: Street = if piece is :gate { :gated } else { :one_way(to) }
+  Town.of(map.with_street(from, to, street)) catch why { fail Refusal.unfit(why) }
+}
+
+spec fn pieces_used(move: Move, piece: Piece) -> Int {
+  if move is :place(placed) and placed.piece == piece { 1 } else { 0 }
+}
+
+// Plays one turn: the move is made, and then the sleepwalker wanders a block.
+pub fn Duel.play(edit self, move: Move, roll: Roll) {
+  proved require @winner() is none
+
+  spec before = old self
+  claim never panics
+  claim succeeds == before.allows(move)
+  claim if fails { self == before }
+  claim if succeeds {
+    @town.layout == before.map_after(move)
+      and @town.layout.may_walk(before.walker, @walker)
+      and @walker == dice.pick(@town.layout.exits(before.walker), roll)
+      and @turn != before.turn
+      and @stock(@turn) == before.stock(@turn)
+      and every piece: Piece {
+        @stock(before.turn).count(piece)
+          == before.stock(before.turn).count(piece) - pieces_used(move, piece)
+      }
+  }
+
+  @town = @town_after(move)
+  if move is :place(placed) {
+    edit stock = if @turn is :swan { @swan_stock } else { @bear_stock }
+    match placed.piece {
+      :gate => stock.gates -= 1
+      :sign => stock.signs -= 1
+    }
+  }
+
+  @walker = dice.pick(@town.layout.exits(@walker), roll)
+  @turn = @turn.rival()
+}
