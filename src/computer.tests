@@ -1,0 +1,48 @@
+import ./dice { Dice, Roll }
+import ./helpers { open_duel, sign }
+import ./town { Town }
+
+test "no move at all beats the computer's" (seed: u64, rolls: [Roll; 8], turns: u8) {
+  var game = Duel.new(Town.generate(seed))
+  for roll in rolls[..turns % 9] {
+    if game.winner() is none { game.play(choose(game), roll) }
+  }
+
+  best = chance_after(game, choose(game))
+  expect best >= chance_after(game, :pass)
+  for from in 0..junction_count {
+    for to in 0..junction_count {
+      for piece in Piece.all {
+        chance = chance_after(game, :place(Placement { piece, from, to })) catch _ { continue }
+        expect chance <= best
+      }
+    }
+  }
+}
+
+test "each side shuts the exit that leads toward its rival" {
+  var game = open_duel()
+  expect choose(game) == sign("E3", "D3")
+  game.play(:pass, 0)
+  expect choose(game) == sign("C2", "D2")
+}
+
+test "it keeps its pieces when none would help" {
+  var game = open_duel()
+  for roll in [3, 3, 3] { game.play(:pass, roll) }
+  expect game.winner() == :swan and choose(game) == :pass
+}
+
+test "it beats an innkeeper who does nothing" {
+  var rolls = Dice.new([2; 16]), wins = 0
+  for seed in 0..20 {
+    var game = Duel.new(Town.generate(u64(seed)))
+    while game.winner() is none {
+      game.play(if game.turn is :bear { choose(game) } else { :pass }, rolls.roll())
+    }
+
+    if game.winner() == :bear { wins += 1 }
+  }
+
+  expect wins >= 16
+}
