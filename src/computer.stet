@@ -1,6 +1,6 @@
 // Rates moves by the odds, and picks the strongest. It's given only the duel, and never the dice.
 import ./duel { Duel, Move, Piece, Placement }
-import ./grid { Direction, junction_count }
+import ./grid { junction_count }
 import ./odds { Chance, Odds }
 
 // The mover's chance once this move is made, from where the sleepwalker stands. It's the average of
@@ -14,10 +14,29 @@ pub fn chance_after(game: Duel, move: Move) -> Chance {
 pub data Rated { move: Move, chance: Chance }
 
 // Every allowed move, strongest first. Among equals a pass comes first, since it saves a piece, and
-// then a gate, since a sign can do more later.
+// then a gate, since a sign can do more later. A gate is listed once from each of its ends.
 pub fn ranked_moves(game: Duel) -> List<Rated> uses nothing {
+  claim every rated in result {
+    game.allows(rated.move) and rated.chance == chance_after(game, rated.move)
+  }
+
+  claim every move: Move {
+    if game.allows(move) { result.any(rated => rated.move == move) }
+  }
+
+  claim every rated in result { rated.chance <= result[0].chance }
+
+  moves = all_moves()
   var ranked = List<Rated>()
-  for move in candidates() {
+  for index, move in moves {
+    invariant every rated in ranked {
+      game.allows(rated.move) and rated.chance == chance_after(game, rated.move)
+    }
+
+    invariant every tried in moves[..index] {
+      if game.allows(tried) { ranked.any(rated => rated.move == tried) }
+    }
+
     chance = chance_after(game, move) catch _ { continue }
     ranked.push(Rated { move, chance })
   }
@@ -26,18 +45,32 @@ pub fn ranked_moves(game: Duel) -> List<Rated> uses nothing {
   ranked
 }
 
-pub fn choose(game: Duel) -> Move uses nothing { ranked_moves(game)[0].move }
-
-fn candidates() -> List<Move> {
-  var moves: List<Move> = [:pass]
-  for piece in Piece.all {
-    for from in 0..junction_count {
-      for direction in Direction.all {
-        to = grid.neighbor(from, direction) else continue
-        if piece is :sign or from < to { moves.push(:place(Placement { piece, from, to })) }
-      }
-    }
+pub fn choose(game: Duel) -> Move uses nothing {
+  claim game.allows(result)
+  claim every move: Move {
+    if game.allows(move) { chance_after(game, move) <= chance_after(game, result) }
   }
 
+  ranked_moves(game)[0].move
+}
+
+// Every move that can be written down, which leaves it to the duel's rules to weed them out.
+fn all_moves() -> List<Move> {
+  claim every move: Move { result.has(move) }
+
+  pairs = junction_count * junction_count
+  var moves = List.filled_by(1 + 2 * pairs, number => {
+    if number == 0 { return Move.pass }
+    pair = (number - 1) % pairs
+    piece: Piece = if number <= pairs { :gate } else { :sign }
+    Move.place(Placement { piece, from: pair / junction_count, to: pair % junction_count })
+  })
+
+  prove every move: Move { moves[number_of(move)] == move }
   moves
+}
+
+spec fn number_of(move: Move) -> Int {
+  :place(Placement { piece, from, to }) = move else return 0
+  1 + (if piece is :gate { from } else { junction_count + from }) * junction_count + to
 }
