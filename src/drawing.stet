@@ -1,0 +1,74 @@
+// Draws the map and the odds in plain ASCII, within 80 columns.
+import ./grid { Junction, columns, rows }
+import ./layout { Inn, Layout }
+import ./odds { Chance, Odds, certain }
+
+const cell_width = 6
+const street_width = 5
+
+pub const legend = "@ sleepwalker   # gate   > < ^ v one-way signs"
+
+fn digits(chance: Chance) -> Text { "{chance / 10}.{chance % 10}" }
+
+pub fn percent(chance: Chance) -> Text { "{digits(chance)}%" }
+
+// The map, with the chance of ending at `inn` written on each corner.
+pub fn odds_map(map: Layout, odds: Odds, inn: Inn, walker: Junction) -> Text {
+  street_map(map, corner => {
+    chance = digits(odds.chance(inn, corner)).pad_start(4)
+    if corner == walker { "@{chance}@" } else { " {chance} " }
+  })
+}
+
+// A tug of war between the inns.
+pub fn odds_bar(swan: Chance) -> Text {
+  width = 50
+  filled = (swan * width + certain / 2) / certain
+  bar = "=".repeat(filled) + ".".repeat(width - filled)
+  "Swan {percent(swan).pad_start(5)} [{bar}] {percent(certain - swan)} Bear"
+}
+
+// `label` gives what to write on a corner, in up to six characters.
+fn street_map(map: Layout, label: fn(Junction) -> Text) -> Text {
+  var heading = "   "
+  for column in 0..columns { heading += under_cell("{grid.column_letter(column)}") }
+
+  var lines: List<Text> = [heading]
+  for row in 0..rows {
+    var across = "{row + 1}  ", down = "   "
+    for here in row * columns..(row + 1) * columns {
+      cell = if map.inn_at(here) is some(inn) { "[{inn.title.upper_ascii()}]" } else { label(here) }
+      across += cell.pad_end(cell_width)
+      if grid.neighbor(here, :east) is some(east) { across += street_east(map, here, east) }
+      if grid.neighbor(here, :south) is some(south) {
+        down += under_cell(street_south(map, here, south))
+      }
+    }
+
+    lines.push(across)
+    if row < rows - 1 { lines.push(down) }
+  }
+
+  lines.map(line => line.trim_end()).join("\n")
+}
+
+// Pads a mark so that it lines up with the middle of a cell.
+fn under_cell(mark: Str) -> Text { "   {mark}".pad_end(cell_width + street_width) }
+
+fn street_east(map: Layout, here: Junction, east: Junction) -> Str {
+  match map.street(here, east) {
+    :missing => "     "
+    :open => "-----"
+    :gated => "--#--"
+    :one_way(end) => if end == east { "->>>-" } else { "-<<<-" }
+  }
+}
+
+fn street_south(map: Layout, here: Junction, south: Junction) -> Str {
+  match map.street(here, south) {
+    :missing => " "
+    :open => "|"
+    :gated => "#"
+    :one_way(end) => if end == south { "v" } else { "^" }
+  }
+}
