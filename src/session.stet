@@ -1,0 +1,128 @@
+// One night's play, as a conversation: a line comes in, and lines go out. It uses no ports.
+import ./commands
+import ./computer
+import ./dice { Dice }
+import ./drawing
+import ./duel { Duel, Move }
+import ./grid { Junction }
+import ./layout { Inn }
+import ./odds { Odds }
+import ./story
+
+pub type Keeper = human | computer
+pub data Keepers { swan: Keeper, bear: Keeper }
+
+fn Keepers.of(self, inn: Inn) -> Keeper {
+  if inn is :swan { @swan } else { @bear }
+}
+
+pub type Session {
+  game: Duel,
+  dice: Dice,
+  keepers: Keepers,
+  route: List<Junction>,
+  has_quit: Bool = false,
+  unread: List<Text> = [],
+}
+
+// Plays up to the first move that a person has to make.
+pub fn Session.new(game: Duel, take dice: Dice, keepers: Keepers) -> Session {
+  var session = Session { game, dice, keepers, route: [game.walker] }
+  if not session.is_asked(game.turn) { session.show_map() }
+  session.advance()
+  session
+}
+
+pub fn Session.is_over(self) -> Bool { @has_quit or @game.winner() is not none }
+
+// Returns what has been said since the last call.
+pub fn Session.take_output(edit self) -> List<Text> { replace(edit @unread, []) }
+
+pub fn Session.respond(edit self, line: Str) {
+  require not @is_over()
+
+  command = commands.parse(line) catch mistake { return @answer(mistake.message) }
+  match command {
+    :play(move) => {
+      _ = @game.town_after(move) catch reason { return @answer(story.refusal(reason)) }
+      @take_turn(move)
+      @advance()
+    }
+    :map => {
+      @show_map()
+      @ask()
+    }
+    :help => @answer("{commands.help}\n\n{story.limits}")
+    :quit => {
+      @has_quit = true
+      @say("You turn in for the night, and leave him wandering.")
+    }
+  }
+}
+
+// Whether a person still has moves to make for this inn.
+fn Session.is_asked(self, inn: Inn) -> Bool {
+  @keepers.of(inn) is :human and not @game.stock(inn).is_empty()
+}
+
+// Plays the turns that need no person, up to one that does or to the end of the night.
+fn Session.advance(edit self) {
+  loop {
+    if @game.winner() is some(winner) { return @show_ending(winner) }
+    if @is_asked(@game.turn) {
+      @show_map()
+      return @ask()
+    }
+
+    @take_turn(if @keepers.of(@game.turn) is :computer { computer.choose(@game) } else { :pass })
+  }
+}
+
+fn Session.take_turn(edit self, move: Move) {
+  before = copy @game
+  viewer = @viewer()
+
+  // Once nobody is waiting to move, a pass isn't news, and the final route will show his step.
+  is_news = move is :place(_) or Inn.all.any(inn => @is_asked(inn))
+
+  @game.play(move, @dice.roll()) catch _ { panic("the move was checked before it was played") }
+  @route.push(@game.walker)
+  if is_news { @report_turn(before, move, viewer) }
+}
+
+fn Session.report_turn(edit self, before: Duel, move: Move, viewer: Inn) {
+  odds = Odds.of(@game.town)
+  at_start = Odds.of(before.town).chance(viewer, before.walker)
+  after_move = odds.chance(viewer, before.walker)
+  after_step = odds.chance(viewer, @game.walker)
+  @say(story.with_shift(story.move_made(before.turn, move), viewer, at_start, after_move))
+  @say(story.with_shift(story.step(before.walker, @game.walker), viewer, after_move, after_step))
+
+  // No prompt is coming to show the map, so show it now.
+  if not @is_over() and not Inn.all.any(inn => @is_asked(inn)) { @show_map() }
+}
+
+// The inn whose chances are shown: the mover's if that's a person, or else the person's who waits.
+fn Session.viewer(self) -> Inn {
+  [@game.turn, @game.turn.rival()].first_where(inn => @keepers.of(inn) is :human) else :swan
+}
+
+fn Session.show_map(edit self) {
+  odds = Odds.of(@game.town)
+  viewer = @viewer()
+  @say("\nThe {viewer.title}'s chance from each corner, in percent, if nothing more is placed:")
+  @say(drawing.odds_map(@game.town.layout, odds, viewer, @game.walker))
+  @say("\n{drawing.odds_bar(odds.chance(:swan, @game.walker))}\n")
+}
+
+fn Session.show_ending(edit self, winner: Inn) { @say(story.ending(winner, @route.size - 1)) }
+
+// Replies to a line that didn't use the turn.
+fn Session.answer(edit self, reply: Str) {
+  @say(reply)
+  @ask()
+}
+
+fn Session.ask(edit self) { @say(story.prompt(@game.turn, @game.stock(@game.turn))) }
+
+fn Session.say(edit self, text: Str) { @unread.push(text) }

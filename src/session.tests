@@ -1,0 +1,95 @@
+import ./helpers { open_duel }
+import ./town { Town }
+
+const two_people = Keepers { swan: :human, bear: :human }
+const against_computer = Keepers { swan: :human, bear: :computer }
+
+// A night on the full grid, with its opening already read.
+fn open_night(keepers: Keepers) -> Session {
+  var night = Session.new(open_duel(), Dice.new([0; 16]), keepers)
+  _ = night.take_output()
+  night
+}
+
+fn Session.reply(edit self, line: Str) -> Text {
+  @respond(line)
+  @take_output().join("\n")
+}
+
+test "two people take turns, and each sees the map from their own side" {
+  var night = open_night(two_people)
+  reply = night.reply("gate a1 b1")
+  expect reply.starts_with("The Swan puts a gate between A1 and B1.")
+  expect reply.contains("The Bear's chance from each corner")
+  expect reply.ends_with("Bear, your move (2 gates and 3 signs left):")
+  expect night.reply("pass").ends_with("Swan, your move (1 gate and 3 signs left):")
+  expect night.route.size == 3
+}
+
+test "the computer answers at once with its best move" {
+  var night = open_night(against_computer), by_hand = open_night(two_people)
+  night.respond("pass")
+  by_hand.respond("pass")
+  by_hand.respond(commands.spell(computer.choose(by_hand.game)))
+  expect night.game == by_hand.game and night.game.turn == :swan
+}
+
+test "a refused move is explained, and the same player is asked again" {
+  var night = open_night(two_people)
+  night.respond("gate a1 b1")
+  _ = night.take_output()
+  (line, reason) = each(
+    ("gate a1 c1", "No street joins those two. Name the ends of a single block."),
+    ("sign b1 a1", "That street already has a gate or a sign."),
+    ("gate a3 b3", "A street to an inn's door has to stay clear."),
+    ("gate a1 a2", "That would leave no way to a bed from A1."),
+    ("gate a2 b2", "That would leave no way to the Bear from A1."),
+    ("gate a1 a9", "Junctions run from A1 to G5."),
+  )
+  expect night.reply(line) == "{reason}\nBear, your move (2 gates and 3 signs left):"
+}
+
+// Lines that don't use a turn.
+table Aside | line: Str {
+  map       | "map"
+  help      | "help"
+  nonsense  | "where next?"
+  refused   | "gate a1 g5"
+}
+
+test "nothing that's said between moves changes the night" (asides: [Aside; 4], secret: [u8; 16]) {
+  var quiet = Session.new(open_duel(), Dice.new(secret), two_people)
+  var chatty = Session.new(open_duel(), Dice.new(secret), two_people)
+  for line in ["sign c3 d3", "pass", "gate b2 c2", "pass", "pass"] {
+    if quiet.is_over() { break }
+    for aside in asides { chatty.respond(aside.line) }
+    chatty.respond(line)
+    quiet.respond(line)
+    expect chatty.game == quiet.game
+  }
+}
+
+test "until he moves, nothing that's shown depends on the dice" (
+  asides: [Aside; 4],
+  secrets: ([u8; 16], [u8; 16]),
+) {
+  var one = Session.new(open_duel(), Dice.new(secrets.0), against_computer)
+  var other = Session.new(open_duel(), Dice.new(secrets.1), against_computer)
+  for aside in asides { expect one.reply(aside.line) == other.reply(aside.line) }
+}
+
+test "any line at all gets an answer" (line: Text) {
+  var night = open_night(two_people)
+  expect night.reply(line).ends_with("left):") or night.is_over()
+}
+
+test "a night plays to its end, whoever keeps the inns" {
+  keepers = Keepers { swan: each(Keeper.all), bear: each(Keeper.all) }
+  var night = Session.new(Duel.new(Town.generate(3)), Dice.new([3; 16]), keepers)
+  while not night.is_over() { night.respond(commands.spell(computer.choose(night.game))) }
+
+  winner = night.game.winner() else panic("nobody quit")
+  output = night.take_output().join("\n")
+  expect output.ends_with(story.ending(winner, night.route.size - 1))
+  expect output.lines().all(line => line.size <= 80)
+}
