@@ -2,7 +2,7 @@
 import ./duel { Move, Piece, Placement }
 import ./grid { Junction }
 
-pub type Command = play(Move) | map | help | quit
+pub type Command = play(Move) | preview(Move) | hint | map | help | quit
 
 pub table Mistake | message: Str {
   unknown_command | "I don't know that command. Type help to see them all."
@@ -14,6 +14,8 @@ pub const help = """
   gate C2 D2       close the street between C2 and D2
   sign C2 D2       make that street one-way, from C2 to D2
   pass             place nothing this turn
+  try gate C2 D2   see the odds after a gate or a sign, without placing it
+  hint             list the strongest moves, as the computer rates them
   map              show the map again (so does an empty line)
   help             show this list
   quit             leave the game
@@ -25,6 +27,8 @@ pub fn parse(line: Str) -> Command {
   words = lower.words().list()
   match words {
     [] | ["map"] => :map
+    ["hint"] => :hint
+    ["try", ..] => :preview(parse_move(words[1..]))
     ["help"] | ["?"] => :help
     ["quit"] => :quit
     else => :play(parse_move(words))

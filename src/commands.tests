@@ -6,10 +6,13 @@ expect parse("") == :map and parse("Quit") == :quit and parse("?") == :help
 
 test "every move reads back as it's spelled" (move: Move) {
   expect parse(spell(move)) == :play(move)
+  expect parse("try {spell(move)}") == :preview(move)
 }
 
 test "each mistake is named" {
-  expect parse(each("dance", "pass now", "C2 D2")) fails Mistake.unknown_command
+  expect parse(
+    each("dance", "pass now", "C2 D2", "try", "try try pass")
+  ) fails Mistake.unknown_command
   expect parse(each("gate", "sign C2", "gate C2 D2 E2")) fails Mistake.needs_two_ends
   expect parse(each("gate C2 H2", "sign C0 C1")) fails Mistake.no_junction
 }

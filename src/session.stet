@@ -6,8 +6,9 @@ import ./drawing
 import ./duel { Duel, Move }
 import ./grid { Junction }
 import ./layout { Inn }
-import ./odds { Odds }
+import ./odds { Chance, Odds }
 import ./story
+import ./town { Town }
 
 pub type Keeper = human | computer
 pub data Keepers { swan: Keeper, bear: Keeper }
@@ -48,6 +49,8 @@ pub fn Session.respond(edit self, line: Str) {
       @take_turn(move)
       @advance()
     }
+    :preview(move) => @preview(move) catch reason { @answer(story.refusal(reason)) }
+    :hint => @hint()
     :map => {
       @show_map()
       @ask()
@@ -58,6 +61,30 @@ pub fn Session.respond(edit self, line: Str) {
       @say("You turn in for the night, and leave him wandering.")
     }
   }
+}
+
+fn Session.preview(edit self, move: Move) {
+  @show_town(@game.town_after(move))
+  @say(@rating(move, computer.chance_after(@game, move)))
+  @answer("That was only a try. Nothing has been placed.")
+}
+
+const hint_count = 3
+
+fn Session.hint(edit self) {
+  // Each gate is ranked from both of its ends, and one is enough here.
+  distinct = computer.ranked_moves(@game).filter(rated => {
+    not (rated.move is :place(placed) and placed.piece is :gate and placed.from > placed.to)
+  })
+
+  @answer(
+    distinct.first_items(hint_count).map(rated => @rating(rated.move, rated.chance)).join("\n")
+  )
+}
+
+fn Session.rating(self, move: Move, chance: Chance) -> Text {
+  now = Odds.of(@game.town).chance(@game.turn, @game.walker)
+  story.with_shift(commands.spell(move), @game.turn, now, chance)
 }
 
 // Whether a person still has moves to make for this inn.
@@ -107,11 +134,13 @@ fn Session.viewer(self) -> Inn {
   [@game.turn, @game.turn.rival()].first_where(inn => @keepers.of(inn) is :human) else :swan
 }
 
-fn Session.show_map(edit self) {
-  odds = Odds.of(@game.town)
+fn Session.show_map(edit self) { @show_town(@game.town) }
+
+fn Session.show_town(edit self, town: Town) {
+  odds = Odds.of(town)
   viewer = @viewer()
   @say("\nThe {viewer.title}'s chance from each corner, in percent, if nothing more is placed:")
-  @say(drawing.odds_map(@game.town.layout, odds, viewer, @game.walker))
+  @say(drawing.odds_map(town.layout, odds, viewer, @game.walker))
   @say("\n{drawing.odds_bar(odds.chance(:swan, @game.walker))}\n")
 }
 

@@ -1,5 +1,4 @@
 import ./helpers { open_duel }
-import ./town { Town }
 
 const two_people = Keepers { swan: :human, bear: :human }
 const against_computer = Keepers { swan: :human, bear: :computer }
@@ -49,12 +48,34 @@ test "a refused move is explained, and the same player is asked again" {
   expect night.reply(line) == "{reason}\nBear, your move (2 gates and 3 signs left):"
 }
 
+test "a hint, a try and the move itself all show the same odds" (seed: u64, is_bears_turn: Bool) {
+  var night = Session.new(Duel.new(Town.generate(seed)), Dice.new([0; 16]), two_people)
+  if is_bears_turn { night.respond("pass") }
+  _ = night.take_output()
+
+  hints = night.reply("hint").lines().map(line => "{line}")
+  expect hints.size == 4 and hints[0].starts_with(commands.spell(computer.choose(night.game)))
+  for hint in hints[..3] {
+    (move, shift) = (hint[..42].trim(), hint[42..])
+    preview = night.reply("try {move}")
+    expect preview.lines().has(hint)
+    expect preview.contains("@{shift.cut_last(' ').1?.trim_suffix("%") else ""}@")
+
+    var played = Session.new(night.game, Dice.new([0; 16]), two_people)
+    _ = played.take_output()
+    expect played.reply(move).lines()[0].ends_with(shift)
+  }
+}
+
 // Lines that don't use a turn.
-table Aside | line: Str {
-  map       | "map"
-  help      | "help"
-  nonsense  | "where next?"
-  refused   | "gate a1 g5"
+table Aside   | line: Str {
+  map         | "map"
+  help        | "help"
+  nonsense    | "where next?"
+  hint        | "hint"
+  preview     | "try sign e3 d3"
+  bad_preview | "try gate a3 b3"
+  refused     | "gate a1 g5"
 }
 
 test "nothing that's said between moves changes the night" (asides: [Aside; 4], secret: [u8; 16]) {
