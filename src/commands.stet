@@ -2,7 +2,7 @@
 import ./duel { Move, Piece, Placement }
 import ./grid { Junction }
 
-pub type Command = play(Move) | preview(Move) | hint | map | help | quit
+pub type Command = play(Move) | preview(Move) | rest | hint | map | help | quit
 
 pub table Mistake | message: Str {
   unknown_command | "I don't know that command. Type help to see them all."
@@ -14,6 +14,7 @@ pub const help = """
   gate C2 D2       close the street between C2 and D2
   sign C2 D2       make that street one-way, from C2 to D2
   pass             place nothing this turn
+  rest             pass for the rest of the night
   try gate C2 D2   see the odds after a gate or a sign, without placing it
   hint             list the strongest moves, as the computer rates them
   map              show the map again (so does an empty line)
@@ -27,6 +28,7 @@ pub fn parse(line: Str) -> Command {
   words = lower.words().list()
   match words {
     [] | ["map"] => :map
+    ["rest"] => :rest
     ["hint"] => :hint
     ["try", ..] => :preview(parse_move(words[1..]))
     ["help"] | ["?"] => :help

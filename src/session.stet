@@ -22,6 +22,7 @@ pub type Session {
   dice: Dice,
   keepers: Keepers,
   route: List<Junction>,
+  resting: List<Inn> = [],
   has_quit: Bool = false,
   unread: List<Text> = [],
 }
@@ -50,6 +51,11 @@ pub fn Session.respond(edit self, line: Str) {
       @advance()
     }
     :preview(move) => @preview(move) catch reason { @answer(story.refusal(reason)) }
+    :rest => {
+      @resting.push(@game.turn)
+      @say("The {@game.turn.title} rests for the night.")
+      @advance()
+    }
     :hint => @hint()
     :map => {
       @show_map()
@@ -89,7 +95,7 @@ fn Session.rating(self, move: Move, chance: Chance) -> Text {
 
 // Whether a person still has moves to make for this inn.
 fn Session.is_asked(self, inn: Inn) -> Bool {
-  @keepers.of(inn) is :human and not @game.stock(inn).is_empty()
+  @keepers.of(inn) is :human and not @resting.has(inn) and not @game.stock(inn).is_empty()
 }
 
 // Plays the turns that need no person, up to one that does or to the end of the night.

@@ -67,6 +67,13 @@ test "a hint, a try and the move itself all show the same odds" (seed: u64, is_b
   }
 }
 
+test "an innkeeper who rests isn't asked again, and the rival plays on" {
+  var night = open_night(two_people)
+  expect night.reply("rest").ends_with("Bear, your move (2 gates and 3 signs left):")
+  expect night.reply("gate a1 b1").ends_with("Bear, your move (1 gate and 3 signs left):")
+  expect night.reply("rest").ends_with(" wins!") and night.game.stock(:swan) == duel.Stock {}
+}
+
 // Lines that don't use a turn.
 table Aside   | line: Str {
   map         | "map"
