@@ -20,6 +20,20 @@ pub fn odds_map(map: Layout, odds: Odds, inn: Inn, walker: Junction) -> Text {
   })
 }
 
+// The map, with how often he passed each corner.
+pub fn visits_map(map: Layout, route: [Junction]) -> Text {
+  street_map(map, corner => {
+    visits = route.count(stop => stop == corner)
+    if visits == 0 { "   ." } else { "{visits}x".pad_start(4) }
+  })
+}
+
+const stops_per_line = 25
+
+pub fn route_lines(route: [Junction]) -> Text {
+  route.chunks(stops_per_line).map(stops => stops.map(stop => grid.name(stop)).join(" ")).join("\n")
+}
+
 // A tug of war between the inns.
 pub fn odds_bar(swan: Chance) -> Text {
   width = 50

@@ -28,3 +28,10 @@ test "the map shows each kind of street, the inns, the odds and the sleepwalker"
     5   77.0 ----- 70.5 ----- 61.1 ----- 50.9 ----- 39.5 ----- 28.1 ----- 21.6
     """
 }
+
+test "the last map counts his visits" {
+  route = "D3 E3 D3 D4 C4 B4 B3 A3".words().map(name => at(name))
+  expect route_lines(route) == "D3 E3 D3 D4 C4 B4 B3 A3"
+  expect visits_map(sample_layout(), route).lines()[5]
+    == "3  [SWAN]-----  1x  -----   .  ->>>-  2x  -----  1x  -----   .  -----[BEAR]"
+}

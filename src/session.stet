@@ -150,7 +150,11 @@ fn Session.show_town(edit self, town: Town) {
   @say("\n{drawing.odds_bar(odds.chance(:swan, @game.walker))}\n")
 }
 
-fn Session.show_ending(edit self, winner: Inn) { @say(story.ending(winner, @route.size - 1)) }
+fn Session.show_ending(edit self, winner: Inn) {
+  @say("His route, from start to finish:\n{drawing.route_lines(@route)}\n")
+  @say("How often he passed each corner:\n{drawing.visits_map(@game.town.layout, @route)}\n")
+  @say(story.ending(winner, @route.size - 1))
+}
 
 // Replies to a line that didn't use the turn.
 fn Session.answer(edit self, reply: Str) {

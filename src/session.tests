@@ -111,6 +111,27 @@ test "any line at all gets an answer" (line: Text) {
   expect night.reply(line).ends_with("left):") or night.is_over()
 }
 
+test "the printed route is every block that he walked, from the center to his bed" (
+  seed: u64,
+  secret: [u8; 16],
+) {
+  var night = Session.new(Duel.new(Town.generate(seed)), Dice.new(secret), two_people)
+  var replay = copy night.game, rolls = Dice.new(secret), walked: List<Text> = ["D3"]
+  while replay.winner() is none {
+    replay.play(:pass, rolls.roll())
+    walked.push(grid.name(replay.walker))
+  }
+
+  while not night.is_over() { night.respond("rest") }
+  output = night.take_output().join("\n")
+  (_, some(ending)) = output.cut_text("from start to finish:\n") else panic("no route is shown")
+  expect ending.cut_text("\n\n").0.words().map(word => "{word}") == walked
+  expect ending.contains("After {walked.size - 1} blocks")
+  expect ending.ends_with(
+    if replay.winner() == :swan { "The Swan wins!" } else { "The Bear wins!" }
+  )
+}
+
 test "a night plays to its end, whoever keeps the inns" {
   keepers = Keepers { swan: each(Keeper.all), bear: each(Keeper.all) }
   var night = Session.new(Duel.new(Town.generate(3)), Dice.new([3; 16]), keepers)
