@@ -112,6 +112,8 @@ fn Session.advance(edit self) {
 }
 
 fn Session.take_turn(edit self, move: Move) {
+  proved require @game.winner() is none, @game.allows(move)
+
   before = copy @game
   viewer = @viewer()
 
