@@ -1,8 +1,6 @@
 import cli
 import io
-import ./commands
 import ./dice { Dice }
-import ./drawing
 import ./duel { Duel }
 import ./session { Keeper, Keepers, Session }
 import ./story
@@ -23,7 +21,7 @@ const short_seeds = 100_000
 fn play(options: Options) {
   seed = options.town else u64(Random.below(short_seeds))
   Console.print("STEERING THE SLEEPWALKER, town {seed}\n\n{story.introduction}\n")
-  Console.print("{commands.help}\n\n{story.limits}\nOn the map:   {drawing.legend}")
+  Console.print(story.help())
 
   keepers = Keepers { swan: options.swan, bear: options.bear }
   var night = Session.new(Duel.new(Town.generate(seed)), Dice.secret(), keepers)

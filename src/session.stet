@@ -61,7 +61,7 @@ pub fn Session.respond(edit self, line: Str) {
       @show_map()
       @ask()
     }
-    :help => @answer("{commands.help}\n\n{story.limits}")
+    :help => @answer(story.help())
     :quit => {
       @has_quit = true
       @say("You turn in for the night, and leave him wandering.")

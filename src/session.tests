@@ -142,3 +142,9 @@ test "a night plays to its end, whoever keeps the inns" {
   expect output.ends_with(story.ending(winner, night.route.size - 1))
   expect output.lines().all(line => line.size <= 80)
 }
+
+test "help gives the commands, the limits on pieces and the map's legend" {
+  var night = open_night(two_people)
+  help = night.reply("help")
+  expect help.contains(each("try gate C2 D2", "a way to each inn", "@ sleepwalker"))
+}

@@ -1,4 +1,5 @@
 // The sentences that tell the players what's going on.
+import ./commands
 import ./drawing { percent }
 import ./duel { Move, Placement, Refusal, Stock }
 import ./grid { Junction, name }
@@ -11,10 +12,15 @@ pub const introduction = """
   wanders a block, picking evenly among the open exits, until he comes to an inn.
   """
 
-pub const limits = """
-  A street holds one piece, for good, and a street to an inn's door holds none.
-  Every corner has to keep a way to each inn.
+pub fn help() -> Text {
   """
+    {commands.help}
+
+    A street holds one piece, for good, and a street to an inn's door holds none.
+    Every corner has to keep a way to each inn.
+    On the map:   {drawing.legend}
+    """
+}
 
 pub fn prompt(inn: Inn, stock: Stock) -> Text {
   "{inn.title}, your move ({stock.gates.with_noun("gate")} and {stock.signs.with_noun("sign")} left):"
