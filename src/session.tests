@@ -126,7 +126,7 @@ test "the printed route is every block that he walked, from the center to his be
   output = night.take_output().join("\n")
   (_, some(ending)) = output.cut_text("from start to finish:\n") else panic("no route is shown")
   expect ending.cut_text("\n\n").0.words().map(word => "{word}") == walked
-  expect ending.contains("After {walked.size - 1} blocks")
+  expect ending.contains("After {(walked.size - 1).with_commas()} blocks")
   expect ending.ends_with(
     if replay.winner() == :swan { "The Swan wins!" } else { "The Bear wins!" }
   )
