@@ -45,7 +45,7 @@ proof fn is_never_above(town: Town, a: Odds, b: Odds, from: Junction) {
   widest = widest_up_to(a, b, junction_count - 1)
   goal = if map.can_reach(widest, :swan) { map.swan } else { map.bear }
   stays_widest_on_a_walk(map, a, b, widest, goal, junction_count)
-  prove gap(a, b, goal) == 0
+  prove gap(a, b, goal) == 0  // Both answers agree at an inn.
 }
 
 proof fn stays_widest_on_a_walk(
@@ -78,9 +78,8 @@ proof fn stays_widest_for_a_step(map: Layout, a: Odds, b: Odds, from: Junction, 
   claim gap(a, b, next) == gap(a, b, from)
 
   exits = map.exits(from)
-  prove exits.has(next)
-  prove exits.sum(to => a.to_swan[to] - a.to_swan[from]) == 0
-  prove exits.sum(to => b.to_swan[to] - b.to_swan[from]) == 0
+  prove exits.sum(to => a.to_swan[to] - a.to_swan[from]) == 0  // Since a fits.
+  prove exits.sum(to => b.to_swan[to] - b.to_swan[from]) == 0  // Since b fits.
   gaps_add_up(a, b, from, exits)
   prove exits.sum(to => gap(a, b, from) - gap(a, b, to)) == 0
 }
