@@ -54,7 +54,7 @@ proof fn rolls_divide_evenly(size: Int, place: Int) {
   require 0 <= place < size <= 4
 
   claim range_list(0, faces).count(roll => roll % size == place) * size == faces by {
-    cases size  // Each size is simply counted out,
+    cases size   // Each size is simply counted out,
     cases place  // for each of its places.
   }
 }

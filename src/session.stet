@@ -22,6 +22,7 @@ pub type Session {
   dice: Dice,
   keepers: Keepers,
   route: List<Junction>,
+  untold_blocks: Size = 0,
   resting: List<Inn> = [],
   has_quit: Bool = false,
   unread: List<Text> = [],
@@ -122,10 +123,14 @@ fn Session.take_turn(edit self, move: Move) {
 
   @game.play(move, @dice.roll()) catch _ { panic("the move was checked before it was played") }
   @route.push(@game.walker)
-  if is_news { @report_turn(before, move, viewer) }
+  if is_news { @report_turn(before, move, viewer) } else { @untold_blocks += 1 }
 }
 
 fn Session.report_turn(edit self, before: Duel, move: Move, viewer: Inn) {
+  if @untold_blocks > 0 {
+    @say(story.stroll(replace(edit @untold_blocks, 0), before.walker))
+  }
+
   odds = Odds.of(@game.town)
   at_start = Odds.of(before.town).chance(viewer, before.walker)
   after_move = odds.chance(viewer, before.walker)

@@ -74,6 +74,13 @@ test "an innkeeper who rests isn't asked again, and the rival plays on" {
   expect night.reply("rest").ends_with(" wins!") and night.game.stock(:swan) == duel.Stock {}
 }
 
+test "blocks that he walked in silence are told before the next piece is placed" {
+  var night = open_night(against_computer)
+  lines = night.reply("rest").lines().map(line => "{line}")
+  expect lines[1] == "He wanders on for 1 block, to {grid.name(night.route[1])}."
+  expect lines[2].starts_with("The Bear makes")
+}
+
 // Lines that don't use a turn.
 table Aside   | line: Str {
   map         | "map"

@@ -36,6 +36,10 @@ pub fn move_made(mover: Inn, move: Move) -> Text {
 
 pub fn step(from: Junction, to: Junction) -> Text { "He wanders from {name(from)} to {name(to)}." }
 
+pub fn stroll(blocks: Int, to: Junction) -> Text {
+  "He wanders on for {blocks.with_noun("block")}, to {name(to)}."
+}
+
 // Adds to a sentence how it shifted an inn's chance.
 pub fn with_shift(sentence: Str, inn: Inn, before: Chance, after: Chance) -> Text {
   "{sentence.pad_end(42)}{inn.title} {percent(before).pad_start(5)} -> {percent(after)}"
