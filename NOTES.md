@@ -18,3 +18,13 @@
 5. The odds that I'm shown are his true odds on the map as it stands.
 6. The computer plays by my rules, and picks the move that's best by the odds that I'm shown.
 7. We take turns, a piece is used only once, and a refused move costs me nothing.
+
+## Other rules
+- The Swan moves first, and he starts at D3. A town looks the same upside down, with the inns swapped.
+- He can reach an inn while pieces are still unplayed, and that ends the duel.
+- An innkeeper who has no pieces left passes without being asked.
+- The computer compares chances as they're shown, to a tenth of a percent. Among equals it prefers
+  a pass, and then a gate.
+- The map shows the chances of the person who is to move. If nobody plays, it shows the Swan's.
+- The end of input leaves the game as `quit` does, with exit code 0. An empty line shows the map.
+- No option sets or shows the seed of his turns, so a night can't be replayed.

@@ -1,4 +1,71 @@
 # Steering the Sleepwalker
 
-A street-blocking duel for the terminal. Two innkeepers place gates and one-way signs, and each
-hopes that a sleepwalker who turns at random will end the night in their bed.
+A street-blocking duel for the terminal. Two innkeepers, at the Swan and the Bear, each hope that a
+wealthy sleepwalker will end the night in their bed. They take turns to place gates and one-way
+signs, and after each turn he wanders a block, picking evenly among the open exits.
+
+Build it with `stet build`, and then:
+
+    tmp/main                    # you keep the Swan, and the computer keeps the Bear
+    tmp/main --town 7           # a particular map (his turns still differ each time)
+    tmp/main --bear human       # two people at one keyboard
+    tmp/main --swan computer    # watch the computer play itself
+
+## Playing
+
+Each corner shows your chance of winning from there, if nothing more is placed. The sleepwalker is
+between the `@` marks. This is town 7, after `try gate C3 C4`:
+
+```text
+      A          B          C          D          E          F          G
+1   63.3 ----- 51.4 ----- 43.7 ----- 36.3 ----- 26.5 ----- 16.7 -----  8.4
+      |          |          |          |                     |          |
+2   75.2       47.3 ----- 43.2 ----- 38.7 ----- 30.6 ----- 15.3 -----[BEAR]
+      |                                |          |          |          |
+3   87.1 ----- 86.1       44.8 -----@44.8@----- 37.7       14.0 ----- 12.6
+      |          |          #          |                                |
+4  [SWAN]----- 85.1 ----- 71.5 ----- 57.9 ----- 54.0 ----- 50.2       23.9
+      |          |                     |          |          |          |
+5   91.4 ----- 82.9 ----- 72.1 ----- 61.3 ----- 53.9 ----- 46.4 ----- 35.2
+```
+
+| Type | To |
+|-|-|
+| `gate C2 D2` | close the street between two neighboring junctions |
+| `sign C2 D2` | make that street one-way, from the first to the second |
+| `pass` | place nothing this turn, and keep your pieces |
+| `rest` | pass for the rest of the night |
+| `try gate C2 D2` | see the odds after a gate or a sign, without placing it |
+| `hint` | list the three strongest moves, as the computer rates them |
+| `map`, `help`, `quit` | show the map, list the commands, or leave |
+
+You have two gates and three signs. A street holds one piece, for good, and a street to an inn's
+door holds none. Every corner has to keep a way to each inn. When nobody has anything more to
+place, he walks on until he finds a bed, and you're shown his whole route.
+
+The computer takes the move that gives it the best odds right now. It doesn't plan for your reply.
+
+## What's proved, and what's tested
+
+Proved:
+- On every map that's played, a bed can be reached from every junction, and both inns from every
+  corner.
+- A move is accepted exactly when the rules above allow it. It changes one street, uses one of the
+  mover's pieces and hands over the turn. A pass only hands over the turn, and a refused move
+  changes nothing.
+- After each turn he walks one block, never through a gate, against a sign or out of an inn.
+- Each open exit is picked by the same share of a twelve-sided die's rolls.
+- Only one set of odds fits a map's equations. A chance is rounded to within a tenth of a percent,
+  never to 0% or 100% while there's doubt, and the two inns' chances add up to 100%.
+- The computer's move is allowed, and no allowed move has a higher rating.
+
+Checked on every call: the odds are exact fractions, and are put back into their equations before
+they're used. That the solver always passes this check is only tested.
+
+Only tested:
+- The odds agree with a slow model of the walk, and with ten thousand simulated nights.
+- A move's rating is the chance that you're shown by `hint`, by `try` and when it's played.
+- The die is fair, and nothing that's shown before he moves depends on it. Its seed comes from the
+  system, is never shown, and isn't given to the code that picks the computer's move.
+- Every town starts at exactly even odds.
+- Reading commands, drawing the map, and printing the route that he really took.
