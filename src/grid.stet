@@ -44,6 +44,13 @@ pub fn block_between(a: Junction, b: Junction) -> Block? {
   none
 }
 
+// A piece on one street affects both of its directions, and no other street.
+pub proof fn blocks_are_distinct(a: Junction, b: Junction, c: Junction, d: Junction) {
+  require are_adjacent(a, b)
+
+  claim (block_between(a, b) == block_between(c, d)) == ((a == c and b == d) or (a == d and b == c))
+}
+
 // Where a junction ends up if the map is turned upside down.
 pub fn opposite(junction: Junction) -> Junction { junction_count - 1 - junction }
 
