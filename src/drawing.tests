@@ -1,4 +1,5 @@
-import ./helpers { at, lay, uniform_layout }
+import ./helpers { Attempt, at, lay, town_with_pieces, uniform_layout }
+import ./screen
 import ./town { Town }
 
 expect percent(0) == "0.0%" and percent(57) == "5.7%" and percent(1000) == "100.0%"
@@ -34,4 +35,22 @@ test "the last map counts his visits" {
   expect route_lines(route) == "D3 E3 D3 D4 C4 B4 B3 A3"
   expect visits_map(sample_layout(), route).lines()[5]
     == "3  [SWAN]-----  1x  -----   .  ->>>-  2x  -----  1x  -----   .  -----[BEAR]"
+}
+
+test "any map reads back as its streets, its odds and the sleepwalker" (
+  seed: u64,
+  attempts: [Attempt; 10],
+  inn: Inn,
+  walker: Junction,
+) {
+  town = town_with_pieces(seed, attempts)
+  lines = odds_map(town.layout, Odds.of(town), inn, walker).lines().map(line => "{line}")
+  screen.expect_odds_map(lines, town, inn, walker)
+}
+
+test "every chance reads back, alone and on the bar" {
+  for chance in 0..=1000 {
+    expect screen.read_percent(percent(chance)) == chance
+    screen.expect_bar(odds_bar(chance), chance, 1000 - chance)
+  }
 }

@@ -1,5 +1,5 @@
 // Ways to set up maps and moves by the names of their junctions.
-import ./duel { Duel, Move, Placement }
+import ./duel { Duel, Move, Piece, Placement }
 import ./grid { Junction, block_count }
 import ./layout { Layout, Street }
 import ./town { Town }
@@ -28,4 +28,23 @@ pub fn gate(from: Str, to: Str) -> Move {
 
 pub fn sign(from: Str, to: Str) -> Move {
   :place(Placement { piece: :sign, from: at(from), to: at(to) })
+}
+
+// A placement on one of a junction's blocks. Few generated Moves would name a street.
+pub data Attempt { piece: Piece, from: Junction, direction: grid.Direction }
+
+// It's a pass if it leads off the edge of town.
+pub fn Attempt.move(self) -> Move {
+  to = grid.neighbor(@from, @direction) else return :pass
+  :place(Placement { piece: @piece, from: @from, to })
+}
+
+// A seeded town, with those of the pieces that leave it fit to play on.
+pub fn town_with_pieces(seed: u64, attempts: [Attempt]) -> Town {
+  var town = Town.generate(seed)
+  for attempt in attempts {
+    town = Duel.new(town).town_after(attempt.move()) catch _ { continue }
+  }
+
+  town
 }
