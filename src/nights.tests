@@ -1,0 +1,59 @@
+// Whole nights, with a referee who checks every line that's printed.
+import ./duel { Move }
+import ./helpers { Attempt, gate, open_duel, sign }
+import ./referee { Referee }
+import ./session { Keeper, Keepers }
+import ./town { Town }
+
+const two_people = Keepers { swan: :human, bear: :human }
+
+type Action = play(Attempt) | preview(Attempt) | map
+
+test "all that two people are shown is true, whatever they do" (
+  seed: u64,
+  secret: [u8; 16],
+  actions: [Action; 20],
+  resting_after: u8,
+) {
+  var referee = Referee.new(Town.generate(seed), secret, two_people)
+  for index, action in actions {
+    if index == resting_after % 32 and not referee.is_over() { referee.rest() }
+    if referee.is_over() { break }
+    match action {
+      :play(attempt) => referee.play(attempt.move())
+      :preview(attempt) => referee.preview(attempt.move())
+      :map => referee.map()
+    }
+  }
+
+  while not referee.is_over() { referee.rest() }
+}
+
+test "all that's shown is true, whoever keeps the inns" {
+  keepers = Keepers { swan: each(Keeper.all), bear: each(Keeper.all) }
+  var referee = Referee.new(Town.generate(7), [3; 16], keepers)
+  for move in [gate("C3", "C4"), :pass, sign("E4", "F4")] {
+    if referee.is_over() { break }
+    referee.preview(move)
+    referee.play(move)
+  }
+
+  while not referee.is_over() { referee.rest() }
+}
+
+test "an innkeeper is asked until the last piece is placed, and then passes" {
+  gates: List<Move> = [gate("A1", "B1"), gate("C1", "D1")]
+  signs: List<Move> = [sign("A5", "B5"), sign("C5", "D5"), sign("E5", "F5")]
+  pieces = each(gates + signs, signs + gates)
+  var referee = Referee.new(open_duel().town, [0; 16], two_people)
+  for piece in pieces {
+    referee.preview(gate("E1", "F1"))
+    referee.preview(sign("E1", "F1"))
+    referee.play(piece)
+    referee.play(:pass)
+  }
+
+  expect referee.game.turn == :bear and referee.game.stock(:swan).is_empty()
+  referee.rest()
+  expect referee.is_over()
+}
