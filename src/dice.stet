@@ -9,11 +9,19 @@ pub type Roll = Int where 0 <= it < faces
 // Only this module can look inside a Hidden, and it can't be printed, logged or sent.
 sealed Hidden
 
-pub type Dice { seed: Hidden<[u8; 16]>, draws: u64 = 0 }
+// Dice can't be copied, so nobody can roll a spare set to see what's coming.
+pub unique type Dice { seed: Hidden<[u8; 16]>, draws: u64 = 0 }
 
+// Dice that repeat, for tests. package.stet keeps the game's other modules from calling this.
 pub fn Dice.new(seed: [u8; 16]) -> Dice { Dice { seed: Hidden(seed) } }
 
 pub fn Dice.secret() -> Dice {
+  // All sixteen bytes come from the system, so there are too many seeds to try.
+  claim any Dice.new(_) returned made { identical(result, made) }
+  claim before Dice.new(key) {
+    any Random.bytes(_) returned drawn { key[..] == drawn }
+  }
+
   bytes = Random.bytes(16)
   var seed = [u8(0); 16]
   for index, byte in bytes { seed[index] = byte }

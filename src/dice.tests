@@ -23,3 +23,17 @@ test "every pair of rolls comes up about equally often" {
   // Each count has a mean of 1,000 and a standard deviation of 32.
   expect counts.all(count => 870 <= count <= 1130)
 }
+
+test "secret dice use all sixteen of the system's bytes" (seed: [u8; 16]) {
+  Random.bytes.answer_next(copy seed[..])
+  expect rolls(Dice.secret(), 30) == rolls(Dice.new(seed), 30)
+}
+
+// A weaker generator would pass the tests of fairness, but could be predicted from his route. These
+// rolls were worked out with another implementation of SipHash-2-4.
+test "the rolls are a keyed hash of a count that doesn't start over" {
+  seed: [u8; 16] = [0, 1, 2, 3, 4, 5, 6, 7, 8, 9, 10, 11, 12, 13, 14, 15]
+  expect rolls(Dice.new(seed), 16) == [7, 6, 6, 6, 8, 10, 5, 8, 9, 6, 6, 6, 10, 9, 2, 4]
+  expect rolls(Dice { seed: Hidden(seed), draws: 1 << 63 }, 16)
+    == [2, 8, 6, 3, 9, 3, 1, 0, 2, 7, 9, 5, 8, 2, 4, 8]
+}
