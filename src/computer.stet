@@ -1,12 +1,17 @@
 // Rates moves by the odds, and picks the strongest. It's given only the duel, and never the dice.
 import ./duel { Duel, Move, Piece, Placement }
 import ./grid { junction_count }
-import ./odds { Chance, Odds }
+import ./odds { Chance, Odds, true_chance }
 
-// The mover's chance once this move is made, from where the sleepwalker stands. It's the average of
-// the chances at his exits, so it already allows for the block that he's about to walk.
+// The mover's true chance once this move is made, from where the sleepwalker stands. It's the
+// average of the chances at his exits, so it already allows for the block that he's about to walk.
+pub spec fn worth(game: Duel, move: Move) -> Int {
+  true_chance(game.map_after(move), game.turn, game.walker)
+}
+
 pub fn chance_after(game: Duel, move: Move) -> Chance {
   claim succeeds == game.allows(move)
+  claim if succeeds { result == worth(game, move) }
 
   Odds.of(game.town_after(move)).chance(game.turn, game.walker)
 }
@@ -17,7 +22,7 @@ pub data Rated { move: Move, chance: Chance }
 // then a gate, since a sign can do more later. A gate is listed once from each of its ends.
 pub fn ranked_moves(game: Duel) -> List<Rated> uses nothing {
   claim every rated in result {
-    game.allows(rated.move) and rated.chance == chance_after(game, rated.move)
+    game.allows(rated.move) and rated.chance == worth(game, rated.move)
   }
 
   claim every move: Move {
@@ -30,7 +35,7 @@ pub fn ranked_moves(game: Duel) -> List<Rated> uses nothing {
   var ranked = List<Rated>()
   for index, move in moves {
     invariant every rated in ranked {
-      game.allows(rated.move) and rated.chance == chance_after(game, rated.move)
+      game.allows(rated.move) and rated.chance == worth(game, rated.move)
     }
 
     invariant every tried in moves[..index] {
@@ -48,7 +53,7 @@ pub fn ranked_moves(game: Duel) -> List<Rated> uses nothing {
 pub fn choose(game: Duel) -> Move uses nothing {
   claim game.allows(result)
   claim every move: Move {
-    if game.allows(move) { chance_after(game, move) <= chance_after(game, result) }
+    if game.allows(move) { worth(game, move) <= worth(game, result) }
   }
 
   ranked_moves(game)[0].move

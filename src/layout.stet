@@ -26,6 +26,9 @@ pub fn Layout.address(self, inn: Inn) -> Junction {
 }
 
 pub fn Layout.inn_at(self, junction: Junction) -> Inn? {
+  claim (result is none) == (junction != @swan and junction != @bear)
+  claim if result is some(inn) { @address(inn) == junction }
+
   if junction == @swan { :swan } else if junction == @bear { :bear } else { none }
 }
 

@@ -3,6 +3,7 @@ import ./equations
 import ./grid { Junction, junction_count }
 import ./layout { Inn, Layout }
 import ./town { Town }
+import ./uniqueness
 
 // A chance in tenths of a percent. It's what players are shown, and what the computer compares.
 pub type Chance = Int where 0 <= it <= certain
@@ -16,10 +17,19 @@ pub data Odds { to_swan: List<Int>, nights: Int }
 // The equations of an even choice: at an inn the outcome is settled, and at a corner the odds are
 // the average of those at its open exits.
 pub spec fn Odds.fit(self, map: Layout) -> Bool {
-  every junction: Junction { @fit_at(map, junction) }
+  every junction: Junction { @balance_at(map, junction) }
 }
 
+spec fn Odds.balance_at(self, map: Layout, junction: Junction) -> Bool {
+  if junction == map.swan { return @to_swan[junction] == @nights }
+  if junction == map.bear { return @to_swan[junction] == 0 }
+  map.exits(junction).sum(next => @to_swan[next] - @to_swan[junction]) == 0
+}
+
+// The check that's run. It's kept apart from the equations above, so that a slip here is noticed.
 fn Odds.fit_at(self, map: Layout, junction: Junction) -> Bool {
+  claim result == @balance_at(map, junction)
+
   match map.inn_at(junction) {
     some(:swan) => @to_swan[junction] == @nights
     some(:bear) => @to_swan[junction] == 0
@@ -31,6 +41,11 @@ fn Odds.fit_at(self, map: Layout, junction: Junction) -> Bool {
 // 2^4 * 3^16 * 4^15 of those, which fits in an Int. A larger grid would need wider numbers.
 pub fn Odds.of(town: Town) -> Odds {
   claim result.fit(town.layout)
+  claim every inn: Inn, from: Junction {
+    result.chance(inn, from) == true_chance(town.layout, inn, from)
+  } by {
+    uniqueness.gives_the_true_chance(town, result, inn, from)
+  }
 
   solution = equations.solve(List.filled_by(junction_count, at => equation(town.layout, at)))
   odds = Odds { to_swan: solution.numerators, nights: solution.denominator }
@@ -63,6 +78,7 @@ pub spec fn Odds.nights_at(self, inn: Inn, from: Junction) -> Int {
 
 // Rounds to the nearest tenth of a percent, but never to 0% or 100% while there's any doubt.
 pub fn Odds.chance(self, inn: Inn, from: Junction) -> Chance {
+  claim never panics
   spec error = (result * @nights - certain * @nights_at(inn, from)).abs()
   claim error < @nights
   claim if 1 < result < certain - 1 { 2 * error <= @nights }
@@ -73,6 +89,20 @@ pub fn Odds.chance(self, inn: Inn, from: Junction) -> Chance {
   nearest = Int((2 * certain * to_swan + @nights) / (2 * i128(@nights)))
   shown = if 0 < to_swan < @nights { nearest.clamp(1, certain - 1) } else { nearest }
   if inn is :swan { shown } else { certain - shown }
+}
+
+// His chance of getting from a junction to an inn on this map, as a player is shown it. It's
+// defined by the equations, and not by their solver. src/uniqueness.stet proves that any odds which
+// fit a town give this chance. It's -1 if no odds fit.
+pub spec fn true_chance(map: Layout, inn: Inn, from: Junction) -> Int {
+  opaque
+
+  range_list(0, certain + 1).first_where(chance => is_possible_chance(chance, map, inn, from))
+    else -1
+}
+
+pub spec fn is_possible_chance(chance: Int, map: Layout, inn: Inn, from: Junction) -> Bool {
+  any odds: Odds { odds.fit(map) and odds.chance(inn, from) == chance }
 }
 
 pub proof fn chances_add_up(odds: Odds, from: Junction) {

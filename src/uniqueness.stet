@@ -4,8 +4,8 @@
 // average of the gaps at its exits, so they're all as large, and so on along any walk. Some walk
 // ends at an inn, where the gap is 0. So the first answer is nowhere above the second.
 import ./grid { Junction, junction_count }
-import ./layout { Layout }
-import ./odds { Odds }
+import ./layout { Inn, Layout }
+import ./odds { Odds, certain, is_possible_chance, true_chance }
 import ./town { Town }
 
 pub proof fn only_one_answer_fits(town: Town, a: Odds, b: Odds, from: Junction) {
@@ -15,6 +15,49 @@ pub proof fn only_one_answer_fits(town: Town, a: Odds, b: Odds, from: Junction) 
 
   is_never_above(town, a, b, from)
   is_never_above(town, b, a, from)
+}
+
+// So it makes no difference how the odds were found, or what their denominator is.
+pub proof fn gives_the_true_chance(town: Town, odds: Odds, inn: Inn, from: Junction) {
+  require odds.fit(town.layout)
+
+  claim true_chance(town.layout, inn, from) == odds.chance(inn, from)
+
+  prove every other: Odds {
+    if other.fit(town.layout) { other.chance(inn, from) == odds.chance(inn, from) }
+  } by {
+    only_one_answer_fits(town, other, odds, from)
+    are_rounded_alike(other, odds, inn, from)
+  }
+
+  prove is_possible_chance(odds.chance(inn, from), town.layout, inn, from)
+  prove range_list(0, certain + 1)[odds.chance(inn, from)] == odds.chance(inn, from)
+}
+
+proof fn are_rounded_alike(a: Odds, b: Odds, inn: Inn, from: Junction) {
+  require a.to_swan[from] * b.nights == b.to_swan[from] * a.nights
+
+  claim a.chance(inn, from) == b.chance(inn, from)
+
+  prove (a.to_swan[from] == 0) == (b.to_swan[from] == 0)
+  prove (a.to_swan[from] == a.nights) == (b.to_swan[from] == b.nights)
+
+  equal_fractions_divide_alike(
+    2 * certain * a.to_swan[from] + a.nights,
+    2 * a.nights,
+    2 * certain * b.to_swan[from] + b.nights,
+    2 * b.nights,
+  )
+}
+
+proof fn equal_fractions_divide_alike(p: Int, q: Int, r: Int, s: Int) {
+  require p >= 0, q > 0, r >= 0, s > 0, p * s == r * q
+
+  claim p / q == r / s
+
+  whole = p / q
+  prove whole * q * s <= p * s < (whole + 1) * q * s
+  prove whole * s <= r < (whole + 1) * s
 }
 
 // How far `a` is above `b`, over a common denominator.
