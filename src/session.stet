@@ -6,7 +6,7 @@ import ./drawing
 import ./duel { Duel, Move }
 import ./grid { Junction }
 import ./layout { Inn }
-import ./odds { Chance, Odds }
+import ./odds { Chance, Odds, true_chance }
 import ./story
 import ./town { Town }
 
@@ -71,6 +71,9 @@ pub fn Session.respond(edit self, line: Str) {
 }
 
 fn Session.preview(edit self, move: Move) {
+  spec game = old @game
+  claim before Session.show_town(_, town) { town.layout == game.map_after(move) }
+
   @show_town(@game.town_after(move))
   @say(@rating(move, computer.chance_after(@game, move)))
   @answer("That was only a try. Nothing has been placed.")
@@ -90,6 +93,12 @@ fn Session.hint(edit self) {
 }
 
 fn Session.rating(self, move: Move, chance: Chance) -> Text {
+  proved require chance == computer.worth(@game, move)
+
+  claim before story.with_shift(_, inn, from, to) {
+    inn == @game.turn and from == computer.worth(@game, :pass) and to == chance
+  }
+
   now = Odds.of(@game.town).chance(@game.turn, @game.walker)
   story.with_shift(commands.spell(move), @game.turn, now, chance)
 }
@@ -127,6 +136,20 @@ fn Session.take_turn(edit self, move: Move) {
 }
 
 fn Session.report_turn(edit self, before: Duel, move: Move, viewer: Inn) {
+  spec after = old @game
+
+  // The move shifts the chance where he stood, and then his step shifts it on the new map.
+  claim before story.with_shift(_, inn, from, to) {
+    inn == viewer
+      and if story.step never called {
+        from == true_chance(before.town.layout, inn, before.walker)
+          and to == true_chance(after.town.layout, inn, before.walker)
+      } else {
+        from == true_chance(after.town.layout, inn, before.walker)
+          and to == true_chance(after.town.layout, inn, after.walker)
+      }
+  }
+
   if @untold_blocks > 0 {
     @say(story.stroll(replace(edit @untold_blocks, 0), before.walker))
   }
@@ -144,12 +167,30 @@ fn Session.report_turn(edit self, before: Duel, move: Move, viewer: Inn) {
 
 // The inn whose chances are shown: the mover's if that's a person, or else the person's who waits.
 fn Session.viewer(self) -> Inn {
+  claim if @keepers.of(@game.turn) is :human { result == @game.turn }
+  claim if any inn: Inn { @keepers.of(inn) is :human } {
+    @keepers.of(result) is :human
+  } else {
+    result == :swan
+  }
+
   [@game.turn, @game.turn.rival()].first_where(inn => @keepers.of(inn) is :human) else :swan
 }
 
-fn Session.show_map(edit self) { @show_town(@game.town) }
+fn Session.show_map(edit self) {
+  claim before Session.show_town(_, town) { town == (old @game).town }
+
+  @show_town(@game.town)
+}
 
 fn Session.show_town(edit self, town: Town) {
+  spec stands = (old @game).walker
+  claim before drawing.odds_map(map, shown, inn, walker) {
+    map == town.layout and shown.fit(map) and inn == (old self).viewer() and walker == stands
+  }
+
+  claim before drawing.odds_bar(swan) { swan == true_chance(town.layout, :swan, stands) }
+
   odds = Odds.of(town)
   viewer = @viewer()
   @say("\nThe {viewer.title}'s chance from each corner, in percent, if nothing more is placed:")
