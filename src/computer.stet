@@ -50,11 +50,15 @@ pub fn ranked_moves(game: Duel) -> List<Rated> uses nothing {
   ranked
 }
 
-pub fn choose(game: Duel) -> Move uses nothing {
-  claim game.allows(result)
-  claim every move: Move {
-    if game.allows(move) { worth(game, move) <= worth(game, result) }
+// No allowed move gives the mover a better chance.
+pub spec fn is_best(game: Duel, move: Move) -> Bool {
+  every other: Move {
+    if game.allows(other) { worth(game, other) <= worth(game, move) }
   }
+}
+
+pub fn choose(game: Duel) -> Move uses nothing {
+  claim game.allows(result), is_best(game, result)
 
   ranked_moves(game)[0].move
 }

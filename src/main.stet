@@ -6,6 +6,10 @@ import ./session { Keeper, Keepers, Session }
 import ./story
 import ./town { Town }
 
+// Nothing but a turn rolls the dice or plays a move.
+claim never uses Dice.roll except [Session.take_turn]
+claim never uses Duel.play except [Session.take_turn]
+
 // Two innkeepers steer a sleepwalker toward their beds, with gates and one-way signs.
 data Options {
   town: u64?,                // the seed of the street map (it doesn't decide his turns)

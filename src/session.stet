@@ -27,9 +27,17 @@ pub type Session {
   has_quit: Bool = false,
   unread: List<Text> = [],
 }
+  // His route goes a block at a time to where he is now, and never on from an inn.
+  claim @route.last() == @game.walker
+  claim every index in 1..@route.size {
+    grid.are_adjacent(@route[index - 1], @route[index])
+      and @game.town.layout.inn_at(@route[index - 1]) is none
+  }
 
 // Plays up to the first move that a person has to make.
 pub fn Session.new(game: Duel, take dice: Dice, keepers: Keepers) -> Session {
+  claim result.is_over() or result.awaits_a_person()
+
   var session = Session { game, dice, keepers, route: [game.walker] }
   if not session.is_asked(game.turn) { session.show_map() }
   session.advance()
@@ -38,11 +46,30 @@ pub fn Session.new(game: Duel, take dice: Dice, keepers: Keepers) -> Session {
 
 pub fn Session.is_over(self) -> Bool { @has_quit or @game.winner() is not none }
 
+pub spec fn Session.awaits_a_person(self) -> Bool { @is_asked(@game.turn) }
+
 // Returns what has been said since the last call.
 pub fn Session.take_output(edit self) -> List<Text> { replace(edit @unread, []) }
 
+// Whether this line ends the turn of the person who types it.
+spec fn uses_the_turn(game: Duel, line: Str) -> Bool {
+  commands.parse(line) returns command
+    and (command is :rest or (command is :play(move) and game.allows(move)))
+}
+
 pub fn Session.respond(edit self, line: Str) {
   require not @is_over()
+  proved require @awaits_a_person()
+
+  claim @is_over() or @awaits_a_person()
+  claim if commands.parse(line) returns :play(move) and (old @game).allows(move) {
+    Session.take_turn(_, move) called
+  }
+
+  // A refused move, a mistake, a try or a hint costs nothing, and doesn't touch the dice.
+  claim if not uses_the_turn(old @game, line) {
+    @game == old @game and @resting == old @resting and Dice.roll never called
+  }
 
   command = commands.parse(line) catch mistake { return @answer(mistake.message) }
   match command {
@@ -110,6 +137,14 @@ fn Session.is_asked(self, inn: Inn) -> Bool {
 
 // Plays the turns that need no person, up to one that does or to the end of the night.
 fn Session.advance(edit self) {
+  claim @is_over() or @awaits_a_person()
+
+  // Nobody loses a turn that they could use, or has a piece placed for them.
+  claim before Session.take_turn(night, move) {
+    not night.awaits_a_person()
+      and (move is :pass or night.keepers.of(night.game.turn) is :computer)
+  }
+
   loop {
     if @game.winner() is some(winner) { return @show_ending(winner) }
     if @is_asked(@game.turn) {
@@ -123,6 +158,12 @@ fn Session.advance(edit self) {
 
 fn Session.take_turn(edit self, move: Move) {
   proved require @game.winner() is none, @game.allows(move)
+  proved require if @keepers.of(@game.turn) is :computer { computer.is_best(@game, move) }
+
+  // Each turn is played once, with a fresh roll.
+  claim Duel.play.calls.size == 1, Dice.roll.calls.size == 1
+  claim before Duel.play(_, played, roll) { played == move and Dice.roll returned roll }
+  claim @route == old @route + [@game.walker]
 
   before = copy @game
   viewer = @viewer()
