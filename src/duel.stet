@@ -58,10 +58,23 @@ pub spec fn Duel.allows(self, move: Move) -> Bool {
     and is_fit(@map_after(move))
 }
 
+spec fn Refusal.is_true_of(self, game: Duel, move: Move) -> Bool {
+  :place(Placement { piece, from, to }) = move else return false
+  map = game.town.layout
+  match self {
+    :none_left(wanted) => wanted == piece and game.stock(game.turn).count(piece) == 0
+    :no_street => map.street(from, to) is :missing
+    :street_taken => map.street(from, to) is :gated | :one_way(_)
+    :inn_door => map.inn_at(from) is not none or map.inn_at(to) is not none
+    :unfit(why) => why.is_true_of(game.map_after(move))
+  }
+}
+
 // Tries a move out for the innkeeper whose turn it is, without making it.
 pub fn Duel.town_after(self, move: Move) -> Town {
   claim succeeds == @allows(move)
   claim if succeeds { result.layout == @map_after(move) }
+  claim if fails reason { reason.is_true_of(self, move) }
 
   :place(Placement { piece, from, to }) = move else return @town
   map = @town.layout

@@ -48,6 +48,22 @@ test "a refused move is explained, and the same player is asked again" {
   expect night.reply(line) == "{reason}\nBear, your move (2 gates and 3 signs left):"
 }
 
+test "a player is told which kind of piece has run out" {
+  (placed, reason) = each(
+    ("gate a1 b1,gate c1 d1,gate e1 f1", "You have no gates left."),
+    ("sign a5 b5,sign c5 d5,sign e5 f5,sign e1 f1", "You have no signs left."),
+  )
+  (allowed, some(one_too_many)) = placed.cut_last(',') else panic("there are several moves")
+  var night = open_night(two_people)
+  for line in allowed.split(',') {
+    night.respond(line)
+    night.respond("pass")
+  }
+
+  _ = night.take_output()
+  expect night.reply(one_too_many).lines()[0] == reason
+}
+
 test "a hint, a try and the move itself all show the same odds" (seed: u64, is_bears_turn: Bool) {
   var night = Session.new(Duel.new(Town.generate(seed)), Dice.new([0; 16]), two_people)
   if is_bears_turn { night.respond("pass") }

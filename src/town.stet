@@ -21,8 +21,16 @@ pub spec fn is_fit(map: Layout) -> Bool {
 // Why a layout is unfit: a corner has no way to any bed, or none to one of the inns.
 pub type Unfit = strands(Junction) | cuts_off(Junction, Inn)
 
+pub spec fn Unfit.is_true_of(self, map: Layout) -> Bool {
+  match self {
+    :strands(corner) => not map.can_reach(corner, :swan) and not map.can_reach(corner, :bear)
+    :cuts_off(corner, inn) => map.inn_at(corner) is none and not map.can_reach(corner, inn)
+  }
+}
+
 pub fn Town.of(map: Layout) -> Town {
   claim succeeds == is_fit(map)
+  claim if fails why { why.is_true_of(map) }
   claim if succeeds { result.layout == map }
 
   to_swan = map.reaching(:swan)

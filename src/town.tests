@@ -20,6 +20,12 @@ test "a corner that leads to only one inn is refused" {
   expect Town.of(map) fails Unfit.cuts_off(7, :bear)
 }
 
+test "the inn that's cut off is the one that's named" {
+  var map = uniform_layout(:open)
+  lay(edit map, "G1 G2 F2", :one_way(at("G2")))
+  expect Town.of(map) fails Unfit.cuts_off(13, :swan)
+}
+
 test "a corner that he can leave but not enter is fine" {
   var map = uniform_layout(:open)
   lay(edit map, "A1 B1", :one_way(at("B1")))
