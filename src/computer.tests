@@ -33,6 +33,17 @@ test "it keeps its pieces when none would help" {
   expect game.winner() == :swan and choose(game) == :pass
 }
 
+test "among equals it prefers a pass, and then a gate" {
+  var game = open_duel()
+  game.play(sign("D2", "D3"), 0)
+  ranks = ranked_moves(game).map(rated => {
+    (-rated.chance, if rated.move is :place(placed) { 1 + Int(placed.piece is :sign) } else { 0 })
+  })
+
+  expect ranks.is_sorted()
+  expect ranks.chunks_by(rank => rank.0).any(equals => Set.of(equals).size == 3)
+}
+
 test "it beats an innkeeper who does nothing" {
   var rolls = Dice.new([2; 16]), wins = 0
   for seed in 0..20 {

@@ -1,5 +1,7 @@
 // These tests run the real main on a simulated machine.
 import server/scenarios { run_command }
+import ./grid
+import ./screen
 
 fn with_game(scene: fn()) { scenarios.run(main, autostart: false, scene) }
 
@@ -9,6 +11,36 @@ test "the end of input leaves the game, as quit does" with scenarios {
     expect quit == run_command("--town 7", input: "") and quit.exit_code == 0
     expect quit.stdout.starts_with("STEERING THE SLEEPWALKER, town 7\n")
     expect quit.stdout.ends_with("left):\nYou turn in for the night, and leave him wandering.\n")
+  })
+}
+
+test "the town that's named is the one that's played" with scenarios {
+  with_game(() => {
+    var seeds = List<u64>()
+    for options in ["--town 18446744073709551615", "", "", ""] {
+      lines = run_command(options).stdout.lines().map(line => "{line}")
+      seed = lines[0].cut_last(' ').1?.to_u64() else panic("the town has no number")
+      heading = lines.find_where(line => line.starts_with("The Swan's chance")) else panic("no map")
+      map = lines[heading + 1..].first_items(screen.map_height)
+      screen.expect_odds_map(map, Town.generate(seed), :swan, grid.center)
+      seeds.push_unique(seed)
+    }
+
+    expect seeds.size == 4 and seeds[0] == u64.max_value()
+  })
+}
+
+test "each inn goes to the keeper that's asked for" with scenarios {
+  (options, asked) = each(
+    ("", "Swan Swan"),
+    ("--bear human", "Swan Bear"),
+    ("--swan computer --bear human", "Bear Bear"),
+  )
+  with_game(() => {
+    // Town 7's inns are four blocks away, so he's still out after three turns.
+    output = run_command("--town 7 {options}", input: "pass\n").stdout
+    prompts = output.lines().filter(line => line.contains(", your move"))
+    expect prompts.map(line => line[..4]).join(" ") == asked
   })
 }
 

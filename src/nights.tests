@@ -57,3 +57,13 @@ test "an innkeeper is asked until the last piece is placed, and then passes" {
   referee.rest()
   expect referee.is_over()
 }
+
+test "hints list the best moves that are left, each of them once" {
+  var referee = Referee.new(Town.generate(u64(each(5..9))), [3; 16], two_people)
+  for move in [gate("C3", "D3"), sign("E3", "D3"), gate("D3", "D4"), :pass] {
+    referee.play(move)
+    referee.hint()
+  }
+
+  expect referee.game.stock(:swan).gates == 0
+}

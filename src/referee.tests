@@ -3,9 +3,10 @@
 import ./commands
 import ./computer
 import ./dice { Dice }
-import ./duel { Duel, Move }
+import ./duel { Duel, Move, Piece }
 import ./grid { Junction, name }
-import ./layout { Inn }
+import ./helpers { Attempt }
+import ./layout { Inn, Layout }
 import ./odds { Odds }
 import ./screen { Shift }
 import ./session { Keeper, Keepers, Session }
@@ -48,6 +49,37 @@ pub fn Referee.preview(edit self, move: Move) {
   @expect_odds(tried)
   expect screen.read_shift(@next_line()) == @rating(move)
   @expect_answer("That was only a try. Nothing has been placed.")
+}
+
+// The hints are the three best moves, and no two of them lead to the same map.
+pub fn Referee.hint(edit self) {
+  @send("hint")
+  var hinted = List<Layout>()
+  for chance in @chances_on_offer().first_items(3) {
+    shown = screen.read_shift(@next_line())
+    :play(move) = commands.parse(shown.sentence) else panic("{shown.sentence} isn't a move")
+    expect shown == @rating(move) and shown.after == chance
+    map = @game.town_after(move).layout
+    expect not hinted.has(map)
+    hinted.push(map)
+  }
+
+  @expect_prompt()
+}
+
+// The mover's chance on each map that a move could leave, best first.
+fn Referee.chances_on_offer(self) -> List<Int> {
+  var towns: List<Town> = [@game.town]
+  for from in 0..grid.junction_count {
+    for direction in grid.Direction.all {
+      for piece in Piece.all {
+        town = @game.town_after(Attempt { piece, from, direction }.move()) catch _ { continue }
+        towns.push_unique(town)
+      }
+    }
+  }
+
+  towns.map(town => Int(Odds.of(town).chance(@game.turn, @game.walker))).sorted().reversed()
 }
 
 pub fn Referee.rest(edit self) {
