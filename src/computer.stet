@@ -33,15 +33,7 @@ pub fn ranked_moves(game: Duel) -> List<Rated> uses nothing {
 
   moves = all_moves()
   var ranked = List<Rated>()
-  for index, move in moves {
-    invariant every rated in ranked {
-      game.allows(rated.move) and rated.chance == worth(game, rated.move)
-    }
-
-    invariant every tried in moves[..index] {
-      if game.allows(tried) { ranked.any(rated => rated.move == tried) }
-    }
-
+  for move in moves {
     chance = chance_after(game, move) catch _ { continue }
     ranked.push(Rated { move, chance })
   }

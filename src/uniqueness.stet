@@ -39,9 +39,11 @@ proof fn are_rounded_alike(a: Odds, b: Odds, inn: Inn, from: Junction) {
 
   claim a.chance(inn, from) == b.chance(inn, from)
 
+  // They agree on whether there's any doubt,
   prove (a.to_swan[from] == 0) == (b.to_swan[from] == 0)
   prove (a.to_swan[from] == a.nights) == (b.to_swan[from] == b.nights)
 
+  // and on the nearest tenth of a percent.
   equal_fractions_divide_alike(
     2 * certain * a.to_swan[from] + a.nights,
     2 * a.nights,
@@ -57,7 +59,7 @@ proof fn equal_fractions_divide_alike(p: Int, q: Int, r: Int, s: Int) {
 
   whole = p / q
   prove whole * q * s <= p * s < (whole + 1) * q * s
-  prove whole * s <= r < (whole + 1) * s
+  prove whole * s <= r < (whole + 1) * s  // Since p * s is r * q, and q cancels out.
 }
 
 // How far `a` is above `b`, over a common denominator.
