@@ -164,6 +164,9 @@ fn Session.take_turn(edit self, move: Move) {
   claim Duel.play.calls.size == 1, Dice.roll.calls.size == 1
   claim before Duel.play(_, played, roll) { played == move and Dice.roll returned roll }
   claim @route == old @route + [@game.walker]
+  claim before Session.report_turn(_, earlier, reported, inn) {
+    earlier == old @game and reported == move and inn == (old self).viewer()
+  }
 
   before = copy @game
   viewer = @viewer()
