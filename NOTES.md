@@ -25,6 +25,7 @@
 - An innkeeper who has no pieces left passes without being asked.
 - The computer compares chances as they're shown, to a tenth of a percent. Among equals it prefers
   a pass, and then a gate.
-- The map shows the chances of the person who is to move. If nobody plays, it shows the Swan's.
+- The map shows the chances of the person who is to move, or on the computer's turn, of the person
+  who waits. If nobody plays, it shows the Swan's.
 - The end of input leaves the game as `quit` does, with exit code 0. An empty line shows the map.
 - No option sets or shows the seed of his turns, so a night can't be replayed.

@@ -51,21 +51,38 @@ Proved:
 - On every map that's played, a bed can be reached from every junction, and both inns from every
   corner.
 - A move is accepted exactly when the rules above allow it. It changes one street, uses one of the
-  mover's pieces and hands over the turn. A pass only hands over the turn, and a refused move
-  changes nothing.
-- After each turn he walks one block, never through a gate, against a sign or out of an inn.
-- Each open exit is picked by the same share of a twelve-sided die's rolls.
-- Only one set of odds fits a map's equations. A chance is rounded to within a tenth of a percent,
-  never to 0% or 100% while there's doubt, and the two inns' chances add up to 100%.
-- The computer's move is allowed, and no allowed move has a higher rating.
+  mover's pieces and hands over the turn. A pass only hands over the turn.
+- A refusal gives a true reason. A refused move, a mistyped line, `try`, `hint`, `map` and `help`
+  leave the duel as it was, and don't roll the die.
+- After each turn he walks one block, never through a gate, against a sign or out of an inn. That
+  step is added to his route.
+- Each turn takes one fresh roll of a twelve-sided die, once its move is settled, and nothing else
+  rolls it. Each open exit is picked by the same share of the rolls.
+- The die's seed is made from sixteen of the system's random bytes.
+- Only one set of odds fits a map's equations, and those are what "true chance" means here. A chance
+  is rounded to within a tenth of a percent, never to 0% or 100% while there's doubt, and the two
+  inns' chances add up to 100%.
+- The map, the bar, `try`, `hint` and the report of each turn are given true chances, for the right
+  inn, streets and place. The proof stops where those numbers are turned into text.
+- On its turns the computer plays an allowed move, and no allowed move would give it a higher true
+  chance from where he stands. That compares chances as they're shown, to a tenth of a percent.
+
+Enforced by the compiler: the seed can't be printed or read outside `src/dice.stet`, the die can't be
+copied to look ahead, and no other part of the game can make a die with a seed of its own choosing.
 
 Checked on every call: the odds are exact fractions, and are put back into their equations before
-they're used. That the solver always passes this check is only tested.
+they're used. If they didn't fit, the game would stop. That the solver always passes this check is
+only tested, and so is the absence of other crashes.
 
 Only tested:
-- The odds agree with a slow model of the walk, and with ten thousand simulated nights.
-- A move's rating is the chance that you're shown by `hint`, by `try` and when it's played.
-- The die is fair, and nothing that's shown before he moves depends on it. Its seed comes from the
-  system, is never shown, and isn't given to the code that picks the computer's move.
+- The equations describe his walk: the odds agree with a slow model of it, and with ten thousand
+  simulated nights.
+- What's printed, and when. A referee in the tests follows whole nights, and reads back the maps,
+  bars, chances, prompts and the final route. It checks that `hint` lists the three best moves.
+- Who is still asked for a move, after resting or running out of pieces, and that each innkeeper
+  starts with two gates and three signs.
+- The die is fair, its rolls are SipHash-2-4 of a count, and nothing that's shown before he moves
+  depends on it. That nobody can predict SipHash without its seed is taken on trust.
 - Every town starts at exactly even odds.
-- Reading commands, drawing the map, and printing the route that he really took.
+- Which move the computer prefers among equals.
+- Reading commands and options.
