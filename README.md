@@ -67,8 +67,8 @@ Proved:
 - On its turns the computer plays an allowed move, and no allowed move would give it a higher true
   chance from where he stands. That compares chances as they're shown, to a tenth of a percent.
 
-Enforced by the compiler: the seed can't be printed or read outside `src/dice.stet`, the die can't be
-copied to look ahead, and no other part of the game can make a die with a seed of its own choosing.
+Enforced by the compiler: only `src/dice.stet` can read the seed, the die can't be copied to look
+ahead, and no other part of the game can make a die with a seed of its own choosing.
 
 Checked on every call: the odds are exact fractions, and are put back into their equations before
 they're used. If they didn't fit, the game would stop. That the solver always passes this check is
