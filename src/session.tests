@@ -166,6 +166,14 @@ test "a night plays to its end, whoever keeps the inns" {
   expect output.lines().all(line => line.size <= 80)
 }
 
+// If each of these turns rated every move, the test would run past its time limit.
+test "a long night doesn't stall while the computer holds pieces that it has no use for" {
+  watched = Keepers { swan: :computer, bear: :computer }
+  night = Session.new(Duel.new(Town.generate(8127)), Dice.new([15; 16]), watched)
+  expect night.route.size == 9969 and night.game.winner() == :swan
+  expect Inn.all.all(inn => night.game.stock(inn).gates == 1)
+}
+
 test "help gives the commands, the limits on pieces and the map's legend" {
   var night = open_night(two_people)
   help = night.reply("help")
