@@ -145,6 +145,9 @@ fn Session.advance(edit self) {
       and (move is :pass or night.keepers.of(night.game.turn) is :computer)
   }
 
+  // However long he wanders between prompts, nobody waits for a position to be rated twice.
+  claim before computer.ranked_moves(game) { computer.ranked_moves(game) never called }
+
   loop {
     if @game.winner() is some(winner) { return @show_ending(winner) }
     if @is_asked(@game.turn) {
