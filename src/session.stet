@@ -148,14 +148,23 @@ fn Session.advance(edit self) {
   // However long he wanders between prompts, nobody waits for a position to be rated twice.
   claim before computer.ranked_moves(game) { computer.ranked_moves(game) never called }
 
+  var chosen = Map<Duel, Move>()
   loop {
+    invariant every game, move in chosen { game.allows(move) and computer.is_best(game, move) }
+    invariant every game: Duel { chosen.has(game) or computer.ranked_moves(game) never called }
+
     if @game.winner() is some(winner) { return @show_ending(winner) }
     if @is_asked(@game.turn) {
       @show_map()
       return @ask()
     }
 
-    @take_turn(if @keepers.of(@game.turn) is :computer { computer.choose(@game) } else { :pass })
+    move: Move = match @keepers.of(@game.turn) {
+      :computer => chosen.get_or_insert_by(@game, () => computer.choose(@game))
+      :human => :pass
+    }
+
+    @take_turn(move)
   }
 }
 
