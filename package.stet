@@ -5,3 +5,5 @@ limits src/main.stet
   may run nothing
   // A night's dice can only be secret ones.
   only src/dice may use src/dice.Dice.new
+  // Or else a stand-in for the system's random bytes could choose the secret.
+  nobody may use Random.implement
