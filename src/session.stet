@@ -71,6 +71,22 @@ pub fn Session.respond(edit self, line: Str) {
     @game == old @game and @resting == old @resting and Dice.roll never called
   }
 
+  // Only `quit` leaves him wandering, and only your own `rest` gives up your turns.
+  claim @has_quit == (commands.parse(line) returns :quit)
+  claim @resting
+    == if commands.parse(line) returns :rest {
+      old @resting + [(old @game).turn]
+    } else {
+      old @resting
+    }
+
+  // A line makes at most one move for a person who is still playing, and it's the one typed.
+  claim before Session.take_turn(night, move) {
+    if night.awaits_a_person() {
+      Session.take_turn never called and commands.parse(line) returns :play(typed) and typed == move
+    }
+  }
+
   command = commands.parse(line) catch mistake { return @answer(mistake.message) }
   match command {
     :play(move) => {
