@@ -37,7 +37,11 @@ pub fn Duel.stock(self, inn: Inn) -> Stock {
 }
 
 // The inn where he has lain down, if he has.
-pub fn Duel.winner(self) -> Inn? { @town.layout.inn_at(@walker) }
+pub fn Duel.winner(self) -> Inn? {
+  claim (result is none) == (@walker != @town.layout.swan and @walker != @town.layout.bear)
+
+  @town.layout.inn_at(@walker)
+}
 
 // The map as it would be after a move, whether or not that's allowed.
 pub spec fn Duel.map_after(self, move: Move) -> Layout {

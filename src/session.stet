@@ -271,6 +271,16 @@ fn Session.show_town(edit self, town: Town) {
 }
 
 fn Session.show_ending(edit self, winner: Inn) {
+  // The winner is the innkeeper whose bed he's in.
+  proved require @game.walker == @game.town.layout.address(winner)
+
+  claim before drawing.route_lines(route) { route == old @route }
+  claim before drawing.visits_map(map, route) {
+    map == (old @game).town.layout and route == old @route
+  }
+
+  claim before story.ending(inn, blocks) { inn == winner and blocks == (old @route).size - 1 }
+
   @say("His route, from start to finish:\n{drawing.route_lines(@route)}\n")
   @say("How often he passed each corner:\n{drawing.visits_map(@game.town.layout, @route)}\n")
   @say(story.ending(winner, @route.size - 1))
