@@ -38,6 +38,11 @@ pub fn Layout.street(self, a: Junction, b: Junction) -> Street {
 }
 
 pub fn Layout.with_street(self, a: Junction, b: Junction, street: Street) -> Layout {
+  // The street then reads the same from both ends, and no other has changed.
+  claim every c: Junction, d: Junction {
+    result.street(c, d) == if (c, d) == (a, b) or (c, d) == (b, a) { street } else { @street(c, d) }
+  }
+
   var changed = self
   changed.streets[grid.block_between(a, b) else panic("a street joins two neighbors")] = street
   changed
