@@ -41,7 +41,7 @@ proof fn are_rounded_alike(a: Odds, b: Odds, inn: Inn, from: Junction) {
 
   // They agree on whether there's any doubt,
   prove (a.to_swan[from] == 0) == (b.to_swan[from] == 0)
-  prove (a.to_swan[from] == a.nights) == (b.to_swan[from] == b.nights)
+  prove (a.to_swan[from] == a.nights) == (b.to_swan[from] == b.nights)  // At either end.
 
   // and on the nearest tenth of a percent.
   equal_fractions_divide_alike(
@@ -58,8 +58,8 @@ proof fn equal_fractions_divide_alike(p: Int, q: Int, r: Int, s: Int) {
   claim p / q == r / s
 
   whole = p / q
-  prove whole * q * s <= p * s < (whole + 1) * q * s
-  prove whole * s <= r < (whole + 1) * s  // Since p * s is r * q, and q cancels out.
+  prove whole * q * s <= p * s < (whole + 1) * q * s  // What p / q means, times s.
+  prove whole * s <= r < (whole + 1) * s              // Since p * s is r * q, and q cancels out.
 }
 
 // How far `a` is above `b`, over a common denominator.
