@@ -8,6 +8,11 @@
 - **May a piece stand on a street that ends at an inn?** The spec doesn't say. Here it may not,
   since with blocked doors the simulated walks were three to six times as long, and the odds moved less.
 - **How many pieces are there?** The spec doesn't say. Each innkeeper has two gates and three signs.
+- **Should the Swan always move first?** The spec doesn't say. The map starts at 50%, but when the
+  computer plays both sides, the Swan wins about 57% of nights. A coin could decide who starts.
+- **Should the computer look closer, or further ahead?** It compares the odds that are shown, so it
+  can't tell 0.14% from 0.01%, and it doesn't plan for a reply or save a piece for a better moment.
+  Doing more would make it stronger, but its choices would no longer follow from what's shown.
 
 ## Rules that must always hold
 1. No move leaves the sleepwalker anywhere he can't reach a bed.

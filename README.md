@@ -54,18 +54,23 @@ Proved:
   mover's pieces and hands over the turn. A pass only hands over the turn.
 - A refusal gives a true reason. A refused move, a mistyped line, `try`, `hint`, `map` and `help`
   leave the duel as it was, and don't roll the die.
+- Only `quit` ends the game before he's in bed, and only your own `rest` makes you rest. While
+  you're still asked for moves, none is made for you.
 - After each turn he walks one block, never through a gate, against a sign or out of an inn. That
   step is added to his route.
-- Each turn takes one fresh roll of a twelve-sided die, once its move is settled, and nothing else
-  rolls it. Each open exit is picked by the same share of the rolls.
+- The winner is the inn where he lies down.
+- Each turn takes one roll of a twelve-sided die, once its move is settled, and nothing else rolls
+  it. Each open exit is picked by the same share of the rolls.
 - The die's seed is made from sixteen of the system's random bytes.
 - Only one set of odds fits a map's equations, and those are what "true chance" means here. A chance
   is rounded to within a tenth of a percent, never to 0% or 100% while there's doubt, and the two
   inns' chances add up to 100%.
 - The map, the bar, `try`, `hint` and the report of each turn are given true chances, for the right
-  inn, streets and place. The proof stops where those numbers are turned into text.
+  inn, streets and place. The ending is given the winner and his whole route. The proof stops where
+  those are turned into text.
 - On its turns the computer plays an allowed move, and no allowed move would give it a higher true
   chance from where he stands. That compares chances as they're shown, to a tenth of a percent.
+- However long he walks between two prompts, the computer never thinks about a position twice.
 
 Enforced by the compiler: only `src/dice.stet` can read the seed, the die can't be copied to look
 ahead, and no other part of the game can make a die with a seed of its own choosing.
@@ -81,8 +86,8 @@ Only tested:
   bars, chances, prompts and the final route. It checks that `hint` lists the three best moves.
 - Who is still asked for a move, after resting or running out of pieces, and that each innkeeper
   starts with two gates and three signs.
-- The die is fair, its rolls are SipHash-2-4 of a count, and nothing that's shown before he moves
-  depends on it. That nobody can predict SipHash without its seed is taken on trust.
+- The die is fair, each roll is a fresh SipHash-2-4 of a count, and nothing that's shown before he
+  moves depends on it. That nobody can predict SipHash without its seed is taken on trust.
 - Every town starts at exactly even odds.
 - Which move the computer prefers among equals.
 - Reading commands and options.
