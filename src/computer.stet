@@ -1,7 +1,8 @@
 // Rates moves by the odds, and picks the strongest. It's given only the duel, and never the dice.
-import ./duel { Duel, Move, Piece, Placement }
+import ./duel { Duel, Move, Piece, Placement, Stock }
 import ./grid { junction_count }
 import ./odds { Chance, Odds, true_chance }
+import ./town { Town }
 
 // The mover's true chance once this move is made, from where the sleepwalker stands. It's the
 // average of the chances at his exits, so it already allows for the block that he's about to walk.
@@ -53,6 +54,27 @@ pub fn choose(game: Duel) -> Move uses nothing {
   claim game.allows(result), is_best(game, result)
 
   ranked_moves(game)[0].move
+}
+
+// A gate can be named from either end, and a list of moves only needs it from the first.
+pub fn is_repeat(move: Move) -> Bool {
+  move is :place(placed) and placed.piece is :gate and placed.from > placed.to
+}
+
+// An allowed move, and the town that it leaves.
+pub data Choice { move: Move, town: Town }
+
+// What an innkeeper with these pieces could do to a town, in the order that's preferred among
+// equals.
+pub fn choices(town: Town, stock: Stock) -> List<Choice> {
+  var found = List<Choice>()
+  for move in all_moves() {
+    if is_repeat(move) { continue }
+    after = move.try_on(town, stock) catch _ { continue }
+    found.push(Choice { move, town: after })
+  }
+
+  found
 }
 
 // Every move that can be written down, which leaves it to the duel's rules to weed them out.

@@ -44,33 +44,36 @@ pub fn Duel.winner(self) -> Inn? {
 }
 
 // The map as it would be after a move, whether or not that's allowed.
-pub spec fn Duel.map_after(self, move: Move) -> Layout {
-  :place(placed) = move else return @town.layout
-  block = grid.block_between(placed.from, placed.to) else return @town.layout
-  var map = @town.layout
-  map.streets[block] = if placed.piece is :gate { :gated } else { :one_way(placed.to) }
-  map
+pub spec fn Move.applied_to(self, map: Layout) -> Layout {
+  :place(placed) = self else return map
+  block = grid.block_between(placed.from, placed.to) else return map
+  var changed = map
+  changed.streets[block] = if placed.piece is :gate { :gated } else { :one_way(placed.to) }
+  changed
 }
 
-pub spec fn Duel.allows(self, move: Move) -> Bool {
-  :place(placed) = move else return true
-  map = @town.layout
-  @stock(@turn).count(placed.piece) > 0
+// What an innkeeper may do depends only on the map, and on the pieces that they have left.
+pub spec fn Move.is_allowed(self, map: Layout, stock: Stock) -> Bool {
+  :place(placed) = self else return true
+  stock.count(placed.piece) > 0
     and map.street(placed.from, placed.to) == :open
     and map.inn_at(placed.from) is none
     and map.inn_at(placed.to) is none
-    and is_fit(@map_after(move))
+    and is_fit(@applied_to(map))
 }
 
-spec fn Refusal.is_true_of(self, game: Duel, move: Move) -> Bool {
+pub spec fn Duel.map_after(self, move: Move) -> Layout { move.applied_to(@town.layout) }
+
+pub spec fn Duel.allows(self, move: Move) -> Bool { move.is_allowed(@town.layout, @stock(@turn)) }
+
+spec fn Refusal.is_true_of(self, move: Move, map: Layout, stock: Stock) -> Bool {
   :place(Placement { piece, from, to }) = move else return false
-  map = game.town.layout
   match self {
-    :none_left(wanted) => wanted == piece and game.stock(game.turn).count(piece) == 0
+    :none_left(wanted) => wanted == piece and stock.count(piece) == 0
     :no_street => map.street(from, to) is :missing
     :street_taken => map.street(from, to) is :gated | :one_way(_)
     :inn_door => map.inn_at(from) is not none or map.inn_at(to) is not none
-    :unfit(why) => why.is_true_of(game.map_after(move))
+    :unfit(why) => why.is_true_of(move.applied_to(map))
   }
 }
 
@@ -78,11 +81,20 @@ spec fn Refusal.is_true_of(self, game: Duel, move: Move) -> Bool {
 pub fn Duel.town_after(self, move: Move) -> Town {
   claim succeeds == @allows(move)
   claim if succeeds { result.layout == @map_after(move) }
-  claim if fails reason { reason.is_true_of(self, move) }
+  claim if fails reason { reason.is_true_of(move, @town.layout, @stock(@turn)) }
 
-  :place(Placement { piece, from, to }) = move else return @town
-  map = @town.layout
-  if @stock(@turn).count(piece) == 0 { fail Refusal.none_left(piece) }
+  move.try_on(@town, @stock(@turn))
+}
+
+// Tries a move out on any town, for an innkeeper who has these pieces.
+pub fn Move.try_on(self, town: Town, stock: Stock) -> Town {
+  claim succeeds == @is_allowed(town.layout, stock)
+  claim if succeeds { result.layout == @applied_to(town.layout) }
+  claim if fails reason { reason.is_true_of(self, town.layout, stock) }
+
+  :place(Placement { piece, from, to }) = self else return town
+  map = town.layout
+  if stock.count(piece) == 0 { fail Refusal.none_left(piece) }
   match map.street(from, to) {
     :missing => fail Refusal.no_street
     :gated | :one_way(_) => fail Refusal.street_taken

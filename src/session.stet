@@ -125,11 +125,7 @@ fn Session.preview(edit self, move: Move) {
 const hint_count = 3
 
 fn Session.hint(edit self) {
-  // Each gate is ranked from both of its ends, and one is enough here.
-  distinct = computer.ranked_moves(@game).filter(rated => {
-    not (rated.move is :place(placed) and placed.piece is :gate and placed.from > placed.to)
-  })
-
+  distinct = computer.ranked_moves(@game).filter(rated => not computer.is_repeat(rated.move))
   @answer(
     distinct.first_items(hint_count).map(rated => @rating(rated.move, rated.chance)).join("\n")
   )
