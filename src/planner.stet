@@ -1,0 +1,72 @@
+// Looks past a move, to the sleepwalker's step and the rival's reply. It never sees the dice.
+import ./computer
+import ./duel { Duel, Move, Stock }
+import ./grid { Junction, junction_count }
+import ./layout { Inn, Layout }
+import ./odds { Chance, Odds, certain }
+import ./town { Town }
+
+// All that a plan depends on, apart from where he stands. `rival_stock` is what the rival may still
+// place, which is nothing once they rest.
+pub data Board { town: Town, mover: Inn, stock: Stock, rival_stock: Stock }
+
+pub fn Board.of(game: Duel, is_rival_resting: Bool) -> Board {
+  Board {
+    town: game.town,
+    mover: game.turn,
+    stock: game.stock(game.turn),
+    rival_stock: if is_rival_resting {
+      Stock { gates: 0, signs: 0 }
+    } else {
+      game.stock(game.turn.rival())
+    },
+  }
+}
+
+// The rival's best move with him at some junction, and the mover's chance from there on either side
+// of it. At an inn nothing can change that chance, so the move is a pass.
+pub data Reply { move: Move, before: Chance, after: Chance }
+
+// A move, the map that it leaves, and the reply at each junction. Solving a map gives the odds at
+// every junction at once, so covering them all costs little more than covering one.
+pub data Forecast { move: Move, map: Layout, replies: [Reply; junction_count] }
+
+pub fn Board.forecast(self, move: Move) -> Forecast uses nothing {
+  town = move.try_on(@town, @stock)
+  Forecast { move, map: town.layout, replies: best_replies(town, @mover, @rival_stock) }
+}
+
+// The inns' chances add up to 100%, so the rival's best move leaves the mover the least.
+fn best_replies(town: Town, mover: Inn, rival_stock: Stock) -> [Reply; junction_count] {
+  unanswered = Odds.of(town)
+  var replies = [Reply { move: :pass, before: 0, after: 0 }; junction_count]
+  for at in 0..junction_count {
+    chance = unanswered.chance(mover, at)
+    replies[at] = Reply { move: :pass, before: chance, after: chance }
+  }
+
+  for choice in computer.choices(town, rival_stock) {
+    odds = Odds.of(choice.town)
+    for at in 0..junction_count {
+      after = odds.chance(mover, at)
+      if after < replies[at].after {
+        replies[at] = Reply { move: choice.move, before: replies[at].before, after }
+      }
+    }
+  }
+
+  replies
+}
+
+// The mover's chance after the reply, averaged over the exits from this corner.
+pub fn Forecast.outlook(self, walker: Junction) -> Chance {
+  exits = @map.exits(walker)
+  average(exits.sum(exit => Int(@replies[exit].after)), exits.size)
+}
+
+// Rounds to the nearest tenth of a percent, with halves going up, but never to 0% or 100%.
+fn average(total: Int, count: Int) -> Chance {
+  require count > 0
+
+  ((2 * total + count) / (2 * count)).clamp(1, certain - 1)
+}
