@@ -7,7 +7,7 @@ import ./town { Town }
 
 const two_people = Keepers { swan: :human, bear: :human }
 
-type Action = play(Attempt) | preview(Attempt) | map
+type Action = play(Attempt) | preview(Attempt) | plan(Attempt) | map
 
 test "all that two people are shown is true, whatever they do" (
   seed: u64,
@@ -22,6 +22,7 @@ test "all that two people are shown is true, whatever they do" (
     match action {
       :play(attempt) => referee.play(attempt.move())
       :preview(attempt) => referee.preview(attempt.move())
+      :plan(attempt) => referee.plan_move(attempt.move())
       :map => referee.map()
     }
   }
@@ -35,6 +36,7 @@ test "all that's shown is true, whoever keeps the inns" {
   for move in [gate("C3", "C4"), :pass, sign("E4", "F4")] {
     if referee.is_over() { break }
     referee.preview(move)
+    referee.plan_move(move)
     referee.play(move)
   }
 
@@ -54,6 +56,7 @@ test "an innkeeper is asked until the last piece is placed, and then passes" {
   }
 
   expect referee.game.turn == :bear and referee.game.stock(:swan).is_empty()
+  referee.plan_move(sign("E1", "F1"))
   referee.rest()
   expect referee.is_over()
 }

@@ -58,6 +58,9 @@ fn best_replies(town: Town, mover: Inn, rival_stock: Stock) -> [Reply; junction_
   replies
 }
 
+// The mover's chance once the move is made, as `hint` rates it.
+pub fn Forecast.chance(self, walker: Junction) -> Chance { @replies[walker].before }
+
 // The mover's chance after the reply, averaged over the exits from this corner.
 pub fn Forecast.outlook(self, walker: Junction) -> Chance {
   exits = @map.exits(walker)

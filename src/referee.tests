@@ -7,6 +7,7 @@ import ./duel { Duel, Move, Piece }
 import ./grid { Junction, name }
 import ./helpers { Attempt }
 import ./layout { Inn, Layout }
+import ./model
 import ./odds { Odds }
 import ./screen { Shift }
 import ./session { Keeper, Keepers, Session }
@@ -80,6 +81,31 @@ fn Referee.chances_on_offer(self) -> List<Int> {
   }
 
   towns.map(town => Int(Odds.of(town).chance(@game.turn, @game.walker))).sorted().reversed()
+}
+
+pub fn Referee.plan_move(edit self, move: Move) {
+  @send("plan {commands.spell(move)}")
+  _ = @game.town_after(move) catch reason { return @expect_answer(story.refusal(reason)) }
+  (mover, rival) = (@game.turn, @game.turn.rival())
+  sequels = model.sequels(@game, move, @resting.has(rival))
+  for model.Sequel { exit, reply, before, after } in sequels {
+    sentence = match reply {
+      some(best) => "At {name(exit)}, the {rival.title}'s best is {commands.spell(best)}"
+      none =>
+        "At {name(exit)}, he lies down at the {(if after == 0 { rival } else { mover }).title}"
+    }
+
+    expect screen.read_shift(@next_line()) == Shift { sentence, inn: mover, before, after }
+  }
+
+  @expect_outlook(move, model.outlook(sequels))
+  @expect_prompt()
+}
+
+fn Referee.expect_outlook(edit self, move: Move, outlook: Int) {
+  line = @next_line()
+  (rating, some(shown)) = line.cut_text(", outlook ") else panic("{line} has no outlook")
+  expect screen.read_shift(rating) == @rating(move) and screen.read_percent(shown) == outlook
 }
 
 pub fn Referee.rest(edit self) {

@@ -7,6 +7,7 @@ import ./duel { Duel, Move }
 import ./grid { Junction }
 import ./layout { Inn }
 import ./odds { Chance, Odds, true_chance }
+import ./planner { Board, Forecast }
 import ./story
 import ./town { Town }
 
@@ -66,7 +67,7 @@ pub fn Session.respond(edit self, line: Str) {
     Session.take_turn(_, move) called
   }
 
-  // A refused move, a mistake, a try or a hint costs nothing, and doesn't touch the dice.
+  // A refused move, a mistake, a try, a hint or a plan costs nothing, and doesn't touch the dice.
   claim if not uses_the_turn(old @game, line) {
     @game == old @game and @resting == old @resting and Dice.roll never called
   }
@@ -101,6 +102,7 @@ pub fn Session.respond(edit self, line: Str) {
       @advance()
     }
     :hint => @hint()
+    :plan_move(move) => @plan_move(move) catch reason { @answer(story.refusal(reason)) }
     :map => {
       @show_map()
       @ask()
@@ -129,6 +131,31 @@ fn Session.hint(edit self) {
   @answer(
     distinct.first_items(hint_count).map(rated => @rating(rated.move, rated.chance)).join("\n")
   )
+}
+
+// Shows the working for one move, with his exits in the map's reading order.
+fn Session.plan_move(edit self, move: Move) {
+  forecast = @board().forecast(move)
+  for exit in forecast.map.exits(@game.walker).sorted() { @say(@sequel(forecast, exit)) }
+  @answer(@outlook_line(forecast))
+}
+
+fn Session.board(self) -> Board { Board.of(@game, @resting.has(@game.turn.rival())) }
+
+// What follows a move if he takes this exit.
+fn Session.sequel(self, forecast: Forecast, exit: Junction) -> Text {
+  reply = forecast.replies[exit]
+  sentence = match forecast.map.inn_at(exit) {
+    some(inn) => story.bedtime(exit, inn)
+    none => story.best_reply(exit, @game.turn.rival(), reply.move)
+  }
+
+  story.with_shift(sentence, @game.turn, reply.before, reply.after)
+}
+
+fn Session.outlook_line(self, forecast: Forecast) -> Text {
+  rating = @rating(forecast.move, forecast.chance(@game.walker))
+  story.with_outlook(rating, forecast.outlook(@game.walker))
 }
 
 fn Session.rating(self, move: Move, chance: Chance) -> Text {

@@ -45,7 +45,8 @@ test "a refused move is explained, and the same player is asked again" {
     ("gate a2 b2", "That would leave no way to the Bear from A1."),
     ("gate a1 a9", "Junctions run from A1 to G5."),
   )
-  expect night.reply(line) == "{reason}\nBear, your move (2 gates and 3 signs left):"
+  expect night.reply(each("", "try ", "plan ") + line)
+    == "{reason}\nBear, your move (2 gates and 3 signs left):"
 }
 
 test "a player is told which kind of piece has run out" {
@@ -105,6 +106,8 @@ table Aside   | line: Str {
   hint        | "hint"
   preview     | "try sign e3 d3"
   bad_preview | "try gate a3 b3"
+  working     | "plan sign e3 d3"
+  bad_working | "plan gate a3 b3"
   refused     | "gate a1 g5"
 }
 
@@ -177,5 +180,7 @@ test "a long night doesn't stall while the computer holds pieces that it has no 
 test "help gives the commands, the limits on pieces and the map's legend" {
   var night = open_night(two_people)
   help = night.reply("help")
-  expect help.contains(each("try gate C2 D2", "a way to each inn", "@ sleepwalker"))
+  expect help.contains(
+    each("try gate C2 D2", "plan gate C2 D2", "a way to each inn", "@ sleepwalker")
+  )
 }

@@ -45,6 +45,16 @@ pub fn with_shift(sentence: Str, inn: Inn, before: Chance, after: Chance) -> Tex
   "{sentence.pad_end(42)}{inn.title} {percent(before).pad_start(5)} -> {percent(after)}"
 }
 
+pub fn with_outlook(rating: Str, outlook: Chance) -> Text { "{rating}, outlook {percent(outlook)}" }
+
+pub fn best_reply(exit: Junction, rival: Inn, reply: Move) -> Text {
+  "At {name(exit)}, the {rival.title}'s best is {commands.spell(reply)}"
+}
+
+pub fn bedtime(exit: Junction, inn: Inn) -> Text {
+  "At {name(exit)}, he lies down at the {inn.title}"
+}
+
 pub fn refusal(reason: Refusal) -> Text {
   match reason {
     :none_left(piece) => "You have no {piece.name}s left."

@@ -1,0 +1,102 @@
+// What `plan` prints, word for word, in the cases that the owner gave.
+import ./dice { Dice }
+import ./duel { Duel }
+import ./helpers { at }
+import ./session { Keepers, Session }
+import ./town { Town }
+
+const two_people = Keepers { swan: :human, bear: :human }
+
+// Two people type a line each in turn, on the first dice that take him along this route.
+fn night_after(town: u64, lines: [Text], route: Str) -> Session {
+  start = Duel.new(Town.generate(town))
+  for secret in 0..=255 {
+    var game = copy start, rolls = Dice.new([u8(secret); 16]), is_on_route = true
+    for stop in route.words() {
+      game.play(:pass, rolls.roll())
+      if game.walker != at(stop) { is_on_route = false }
+    }
+
+    if not is_on_route { continue }
+    var night = Session.new(start, Dice.new([u8(secret); 16]), two_people)
+    for line in lines { night.respond(line) }
+    return night
+  }
+
+  panic("no dice take him along {route}")
+}
+
+// What's printed for a line, up to the prompt that has to follow it.
+fn answer(take night: Session, line: Str) -> Text {
+  _ = night.take_output()
+  night.respond(line)
+  output = night.take_output().join("\n")
+  (said, some(prompt)) = output.cut_last('\n') else panic("there's no prompt")
+  expect prompt.ends_with(", your move (2 gates and 3 signs left):")
+  said
+}
+
+test "the working for a sign has each exit, in reading order" {
+  expect answer(night_after(7, [], ""), "plan sign F2 E2") == """
+    At D2, the Bear's best is sign B4 C4      Swan 63.9% -> 48.8%
+    At C3, the Bear's best is sign B4 C4      Swan 73.1% -> 50.4%
+    At E3, the Bear's best is sign B4 C4      Swan 67.1% -> 49.6%
+    At D4, the Bear's best is sign B4 C4      Swan 70.7% -> 51.2%
+    sign F2 E2                                Swan 50.0% -> 68.7%, outlook 50.0%
+    """
+}
+
+test "the working for a gate leaves out the exit that it shuts" {
+  expect answer(night_after(6, [], ""), "PLAN  gate d3 e3") == """
+    At D2, the Bear's best is sign D3 D2      Swan 44.1% -> 25.2%
+    At C3, the Bear's best is sign B3 B2      Swan 74.5% -> 63.9%
+    At D4, the Bear's best is sign C4 D4      Swan 65.6% -> 47.0%
+    gate D3 E3                                Swan 50.0% -> 61.4%, outlook 45.4%
+    """
+}
+
+test "a pass has its working too" {
+  expect answer(night_after(6, [], ""), "plan pass") == """
+    At D2, the Bear's best is sign B3 B2      Swan 40.3% -> 27.1%
+    At C3, the Bear's best is sign B3 C3      Swan 68.5% -> 57.5%
+    At E3, the Bear's best is sign D3 E3      Swan 31.5% -> 14.9%
+    At D4, the Bear's best is sign C4 D4      Swan 59.7% -> 40.3%
+    pass                                      Swan 50.0% -> 50.0%, outlook 35.0%
+    """
+}
+
+test "a rival who rests always passes, but one who only passed may reply" {
+  expect answer(night_after(7, ["pass", "rest"], "D2 E2"), "plan sign F2 E2") == """
+    At D2, the Bear's best is pass            Swan 63.9% -> 63.9%
+    At E3, the Bear's best is pass            Swan 67.1% -> 67.1%
+    sign F2 E2                                Swan 33.5% -> 65.5%, outlook 65.5%
+    """
+
+  working = answer(night_after(7, ["pass", "pass"], "D2 E2"), "plan sign F2 E2")
+  expect working.count("the Bear's best is sign B4 C4") == 2 and working.ends_with("outlook 49.2%")
+}
+
+test "an exit to an inn has no reply" {
+  expect answer(night_after(7, ["pass", "pass", "pass"], "D2 E2 F2"), "plan pass") == """
+    At F1, the Swan's best is sign F1 E1      Bear 82.0% -> 66.9%
+    At E2, the Swan's best is sign F2 E2      Bear 66.5% -> 34.5%
+    At G2, he lies down at the Bear           Bear 100.0% -> 100.0%
+    At F3, the Swan's best is sign G3 G4      Bear 85.2% -> 71.6%
+    pass                                      Bear 83.4% -> 83.4%, outlook 68.3%
+    """
+
+  // In town 4, the Bear is at F4.
+  working = answer(night_after(4, ["pass", "pass"], "D4 E4"), "plan pass")
+  expect working.lines().has("At F4, he lies down at the Bear           Swan  0.0% -> 0.0%")
+}
+
+test "a mistyped or forbidden move gets the answer that try gives it" {
+  (move, reason) = each(
+    ("gate A3 A4", "A street to an inn's door has to stay clear."),
+    ("gate A1 C1", "No street joins those two. Name the ends of a single block."),
+    ("gate C2", "Name the two ends of a street, as in: gate C2 D2"),
+    ("sign H1 G1", "Junctions run from A1 to G5."),
+    ("gate F1 G1", "That would leave no way to the Swan from G1."),
+  )
+  expect answer(night_after(7, [], ""), "{each("plan", "try")} {move}") == reason
+}
