@@ -2,7 +2,16 @@
 import ./duel { Move, Piece, Placement }
 import ./grid { Junction }
 
-pub type Command = play(Move) | preview(Move) | rest | hint | plan_move(Move) | map | help | quit
+pub type Command =
+  | play(Move)
+  | preview(Move)
+  | rest
+  | hint
+  | plan
+  | plan_move(Move)
+  | map
+  | help
+  | quit
 
 pub table Mistake | message: Str {
   unknown_command | "I don't know that command. Type help to see them all."
@@ -17,6 +26,7 @@ pub const help = """
   rest             pass for the rest of the night
   try gate C2 D2   see the odds after a gate or a sign, without placing it
   hint             list the strongest moves, as the computer rates them
+  plan             list the strongest moves once your rival's reply is counted
   plan gate C2 D2  see your rival's best replies to a gate, a sign or a pass
   map              show the map again (so does an empty line)
   help             show this list
@@ -32,6 +42,7 @@ pub fn parse(line: Str) -> Command {
     ["rest"] => :rest
     ["hint"] => :hint
     ["try", ..] => :preview(parse_move(words[1..]))
+    ["plan"] => :plan
     ["plan", ..] => :plan_move(parse_move(words[1..]))
     ["help"] | ["?"] => :help
     ["quit"] => :quit

@@ -3,6 +3,7 @@ import ./helpers { gate, sign }
 expect parse("gate C2 D2") == :play(gate("C2", "D2"))
 expect parse("  SIGN\td2   c2 ") == :play(sign("D2", "C2"))
 expect parse("") == :map and parse("Quit") == :quit and parse("?") == :help
+expect parse(" Plan ") == :plan
 
 test "every move reads back as it's spelled" (move: Move) {
   expect parse(spell(move)) == :play(move)

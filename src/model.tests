@@ -3,6 +3,7 @@
 import ./computer
 import ./duel { Duel, Move }
 import ./grid { Junction }
+import ./layout { Layout }
 import ./odds { Odds }
 
 // What follows if he takes this exit. There's no reply at an inn.
@@ -34,4 +35,19 @@ pub fn sequels(game: Duel, move: Move, is_rival_resting: Bool) -> List<Sequel> {
 pub fn outlook(sequels: [Sequel]) -> Int {
   mean = F64(sequels.sum(sequel => sequel.after)) / F64(sequels.size)
   mean.round().to_int_clamped(1, 999)
+}
+
+pub data Prospect { move: Move, outlook: Int }
+
+// Every move that a hint could list, in the order that a plan would.
+pub fn plan(game: Duel, is_rival_resting: Bool) -> List<Prospect> {
+  var maps = Set<Layout>(), prospects = List<Prospect>()
+  for computer.Rated { move, .. } in computer.ranked_moves(game) {
+    map = game.town_after(move).layout
+    if maps.has(map) { continue }
+    maps.add(map)
+    prospects.push(Prospect { move, outlook: outlook(sequels(game, move, is_rival_resting)) })
+  }
+
+  prospects.sorted_by(prospect => -prospect.outlook)
 }

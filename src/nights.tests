@@ -70,3 +70,20 @@ test "hints list the best moves that are left, each of them once" {
 
   expect referee.game.stock(:swan).gates == 0
 }
+
+test "a plan lists the best moves against a rival who has few pieces, or none, or rests" {
+  set_time_limit(120s)
+  var referee = Referee.new(open_duel().town, [0; 16], two_people)
+  for piece in [sign("A5", "B5"), sign("C5", "D5"), sign("E5", "F5"), gate("A1", "B1")] {
+    referee.play(piece)
+    referee.play(:pass)
+  }
+
+  match each("few", "none", "rests") {
+    "few" => referee.play(:pass)
+    "none" => referee.play(gate("C1", "D1"))
+    else => referee.rest()
+  }
+
+  referee.plan()
+}

@@ -1,5 +1,5 @@
 // Looks past a move, to the sleepwalker's step and the rival's reply. It never sees the dice.
-import ./computer
+import ./computer { Choice }
 import ./duel { Duel, Move, Stock }
 import ./grid { Junction, junction_count }
 import ./layout { Inn, Layout }
@@ -32,7 +32,11 @@ pub data Reply { move: Move, before: Chance, after: Chance }
 pub data Forecast { move: Move, map: Layout, replies: [Reply; junction_count] }
 
 pub fn Board.forecast(self, move: Move) -> Forecast uses nothing {
-  town = move.try_on(@town, @stock)
+  @forecast_of(Choice { move, town: move.try_on(@town, @stock) })
+}
+
+fn Board.forecast_of(self, choice: Choice) -> Forecast {
+  Choice { move, town } = choice
   Forecast { move, map: town.layout, replies: best_replies(town, @mover, @rival_stock) }
 }
 
@@ -72,4 +76,21 @@ fn average(total: Int, count: Int) -> Chance {
   require count > 0
 
   ((2 * total + count) / (2 * count)).clamp(1, certain - 1)
+}
+
+// A forecast for each allowed move. It's slow to make, and then serves wherever he stands.
+pub type Plan { forecasts: List<Forecast> }
+
+pub fn Plan.of(board: Board) -> Plan uses nothing {
+  var forecasts = List<Forecast>()
+  for choice in computer.choices(board.town, board.stock) {
+    forecasts.push(board.forecast_of(choice))
+  }
+
+  Plan { forecasts }
+}
+
+// Highest outlook first, and among equals in the order of a hint.
+pub fn Plan.ranked(self, walker: Junction) -> List<Forecast> {
+  @forecasts.sorted_by(forecast => (-forecast.outlook(walker), -forecast.chance(walker)))
 }

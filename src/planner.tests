@@ -56,3 +56,15 @@ test average {
   1, 4    => 1
   1999, 2 => 999
 }
+
+test "every move is ranked as the model ranks it, ties and all" (
+  seed: u64,
+  turns: [(Attempt, Roll); 9],
+) {
+  game = duel_after(seed, turns)
+  ranked = Plan.of(Board.of(game, true)).ranked(game.walker).map(forecast => {
+    model.Prospect { move: forecast.move, outlook: forecast.outlook(game.walker) }
+  })
+
+  expect ranked == model.plan(game, true)
+}

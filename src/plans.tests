@@ -1,7 +1,7 @@
 // What `plan` prints, word for word, in the cases that the owner gave.
 import ./dice { Dice }
 import ./duel { Duel }
-import ./helpers { at }
+import ./helpers { at, lay, uniform_layout }
 import ./session { Keepers, Session }
 import ./town { Town }
 
@@ -34,6 +34,56 @@ fn answer(take night: Session, line: Str) -> Text {
   (said, some(prompt)) = output.cut_last('\n') else panic("there's no prompt")
   expect prompt.ends_with(", your move (2 gates and 3 signs left):")
   said
+}
+
+test "a plan lists the three best outlooks, and equals keep the order of a hint" {
+  set_time_limit(120s)
+  (town, listed) = each(
+    (
+      7,
+      """
+        sign F2 E2                                Swan 50.0% -> 68.7%, outlook 50.0%
+        gate E2 F2                                Swan 50.0% -> 64.6%, outlook 45.0%
+        sign E2 E3                                Swan 50.0% -> 62.0%, outlook 40.8%
+        """,
+    ),
+    (
+      4,
+      """
+        sign E4 D4                                Swan 50.0% -> 64.5%, outlook 46.8%
+        sign D4 D3                                Swan 50.0% -> 65.9%, outlook 46.7%
+        sign G3 G2                                Swan 50.0% -> 61.9%, outlook 42.3%
+        """,
+    ),
+    (
+      6,
+      """
+        sign E3 D3                                Swan 50.0% -> 65.0%, outlook 49.8%
+        gate D3 E3                                Swan 50.0% -> 61.4%, outlook 45.4%
+        sign F3 F4                                Swan 50.0% -> 58.9%, outlook 45.4%
+        """,
+    ),
+  )
+  expect answer(night_after(u64(town), [], ""), "plan") == listed
+}
+
+test "a plan lists all the moves if there are fewer than three" {
+  // A gate anywhere on a single winding street would cut off an inn.
+  var map = uniform_layout(:missing)
+  lay(edit map, "A3 A2 A1 B1 C1 D1 E1 F1 G1 G2 F2 E2 D2 C2 B2 B3 C3 D3 E3 F3", :open)
+  lay(edit map, "F3 F4 E4 D4 C4 B4 A4 A5 B5 C5 D5 E5 F5 G5 G4 G3", :open)
+  night = Session.new(Duel.new(Town.of(map)), Dice.new([0; 16]), two_people)
+  listed = answer(night, "plan")
+  expect listed.starts_with("pass ") and listed.lines().size == 1
+}
+
+test "the help has both kinds of plan, after the hint" {
+  expect answer(night_after(7, [], ""), "help").contains("""
+    hint             list the strongest moves, as the computer rates them
+    plan             list the strongest moves once your rival's reply is counted
+    plan gate C2 D2  see your rival's best replies to a gate, a sign or a pass
+    map              show the map again (so does an empty line)
+    """)
 }
 
 test "the working for a sign has each exit, in reading order" {

@@ -83,6 +83,16 @@ fn Referee.chances_on_offer(self) -> List<Int> {
   towns.map(town => Int(Odds.of(town).chance(@game.turn, @game.walker))).sorted().reversed()
 }
 
+pub fn Referee.plan(edit self) {
+  @send("plan")
+  for prospect in @prospects().first_items(3) { @expect_outlook(prospect.move, prospect.outlook) }
+  @expect_prompt()
+}
+
+fn Referee.prospects(self) -> List<model.Prospect> {
+  model.plan(@game, @resting.has(@game.turn.rival()))
+}
+
 pub fn Referee.plan_move(edit self, move: Move) {
   @send("plan {commands.spell(move)}")
   _ = @game.town_after(move) catch reason { return @expect_answer(story.refusal(reason)) }

@@ -7,7 +7,7 @@ import ./duel { Duel, Move }
 import ./grid { Junction }
 import ./layout { Inn }
 import ./odds { Chance, Odds, true_chance }
-import ./planner { Board, Forecast }
+import ./planner { Board, Forecast, Plan }
 import ./story
 import ./town { Town }
 
@@ -102,6 +102,7 @@ pub fn Session.respond(edit self, line: Str) {
       @advance()
     }
     :hint => @hint()
+    :plan => @plan()
     :plan_move(move) => @plan_move(move) catch reason { @answer(story.refusal(reason)) }
     :map => {
       @show_map()
@@ -124,13 +125,20 @@ fn Session.preview(edit self, move: Move) {
   @answer("That was only a try. Nothing has been placed.")
 }
 
-const hint_count = 3
+// How many moves a hint or a plan lists.
+const listed_moves = 3
 
 fn Session.hint(edit self) {
   distinct = computer.ranked_moves(@game).filter(rated => not computer.is_repeat(rated.move))
   @answer(
-    distinct.first_items(hint_count).map(rated => @rating(rated.move, rated.chance)).join("\n")
+    distinct.first_items(listed_moves).map(rated => @rating(rated.move, rated.chance)).join("\n")
   )
+}
+
+fn Session.plan(edit self) {
+  ranked = Plan.of(@board()).ranked(@game.walker)
+  for forecast in ranked.first_items(listed_moves) { @say(@outlook_line(forecast)) }
+  @ask()
 }
 
 // Shows the working for one move, with his exits in the map's reading order.

@@ -132,6 +132,17 @@ test "until he moves, nothing that's shown depends on the dice" (
   for aside in asides { expect one.reply(aside.line) == other.reply(aside.line) }
 }
 
+test "a plan neither shows the dice nor uses them" {
+  set_time_limit(120s)
+  var nights = [0, 1].map(secret => {
+    Session.new(open_duel(), Dice.new([u8(secret); 16]), two_people)
+  })
+
+  expect nights[0].reply("plan") == nights[1].reply("plan")
+  var quiet = open_night(two_people)
+  for _ in 0..3 { expect nights[0].reply("pass") == quiet.reply("pass") }
+}
+
 test "any line at all gets an answer" (line: Text) {
   var night = open_night(two_people)
   expect night.reply(line).ends_with("left):") or night.is_over()
