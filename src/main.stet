@@ -33,7 +33,12 @@ fn play(options: Options) {
   loop {
     for text in night.take_output() { Console.print(text) }
     if night.is_over() { return }
-    night.respond(if input.read_line() is some(line) { line.utf8_lossy() } else { "quit" })
+    if night.is_watched() {
+      _ = Stdout.flush()  // Output that's lost is reported on exit, as it is for any print.
+      night.play_on()
+    } else {
+      night.respond(if input.read_line() is some(line) { line.utf8_lossy() } else { "quit" })
+    }
   }
 }
 

@@ -209,7 +209,15 @@ fn Referee.expect_turn(edit self, move: Move) {
     after: Odds.of(@game.town).chance(viewer, to),
   }
 
-  if not @is_over() and not @is_anyone_playing() { @expect_odds(@game.town) }
+  if @is_over() or @is_anyone_playing() { return }
+  @expect_odds(@game.town)
+
+  // When two computers play, this turn is shown before another is played.
+  if @keepers.swan is not :human and @keepers.bear is not :human {
+    expect @unchecked.is_empty()
+    @night.play_on()
+    @listen()
+  }
 }
 
 fn deed(move: Move) -> Text {

@@ -35,9 +35,10 @@ pub type Session {
       and @game.town.layout.inn_at(@route[index - 1]) is none
   }
 
-// Plays up to the first move that a person has to make.
+// Plays up to the first move that a person has to make, or the first that's reported in a night
+// that's only watched.
 pub fn Session.new(game: Duel, take dice: Dice, keepers: Keepers) -> Session {
-  claim result.is_over() or result.awaits_a_person()
+  claim result.is_over() or result.awaits_a_person() or result.is_watched()
 
   var session = Session { game, dice, keepers, route: [game.walker] }
   if not session.is_asked(game.turn) { session.show_map() }
@@ -48,6 +49,18 @@ pub fn Session.new(game: Duel, take dice: Dice, keepers: Keepers) -> Session {
 pub fn Session.is_over(self) -> Bool { @has_quit or @game.winner() is not none }
 
 pub spec fn Session.awaits_a_person(self) -> Bool { @is_asked(@game.turn) }
+
+// Whether computers keep both inns, so that no prompt will ever come.
+pub fn Session.is_watched(self) -> Bool {
+  @keepers.swan is not :human and @keepers.bear is not :human
+}
+
+// Plays a watched night up to its next reported turn, so that each can be shown as it's played.
+pub fn Session.play_on(edit self) {
+  require @is_watched(), not @is_over()
+
+  @advance()
+}
 
 // Returns what has been said since the last call.
 pub fn Session.take_output(edit self) -> List<Text> { replace(edit @unread, []) }
@@ -182,9 +195,10 @@ fn Session.is_asked(self, inn: Inn) -> Bool {
   @keepers.of(inn) is :human and not @resting.has(inn) and not @game.stock(inn).is_empty()
 }
 
-// Plays the turns that need no person, up to one that does or to the end of the night.
+// Plays the turns that need no person, up to one that does or to the end of the night. If it's
+// only watched, this also stops after each piece, since those are the turns that are reported.
 fn Session.advance(edit self) {
-  claim @is_over() or @awaits_a_person()
+  claim @is_over() or @awaits_a_person() or @is_watched()
 
   // Nobody loses a turn that they could use, or has a piece placed for them.
   claim before Session.take_turn(night, move) {
@@ -212,6 +226,7 @@ fn Session.advance(edit self) {
     }
 
     @take_turn(move)
+    if @is_watched() and move is :place(_) and not @is_over() { return }
   }
 }
 

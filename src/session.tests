@@ -172,7 +172,13 @@ test "the printed route is every block that he walked, from the center to his be
 test "a night plays to its end, whoever keeps the inns" {
   keepers = Keepers { swan: each(Keeper.all), bear: each(Keeper.all) }
   var night = Session.new(Duel.new(Town.generate(3)), Dice.new([3; 16]), keepers)
-  while not night.is_over() { night.respond(commands.spell(computer.choose(night.game))) }
+  while not night.is_over() {
+    if night.is_watched() {
+      night.play_on()
+    } else {
+      night.respond(commands.spell(computer.choose(night.game)))
+    }
+  }
 
   winner = night.game.winner() else panic("nobody quit")
   output = night.take_output().join("\n")
@@ -183,7 +189,8 @@ test "a night plays to its end, whoever keeps the inns" {
 // If each of these turns rated every move, the test would run past its time limit.
 test "a long night doesn't stall while the computer holds pieces that it has no use for" {
   watched = Keepers { swan: :computer, bear: :computer }
-  night = Session.new(Duel.new(Town.generate(8127)), Dice.new([15; 16]), watched)
+  var night = Session.new(Duel.new(Town.generate(8127)), Dice.new([15; 16]), watched)
+  while not night.is_over() { night.play_on() }
   expect night.route.size == 9969 and night.game.winner() == :swan
   expect Inn.all.all(inn => night.game.stock(inn).gates == 1)
 }
