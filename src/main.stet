@@ -11,6 +11,8 @@ claim never uses Dice.roll except [Session.take_turn]
 claim never uses Duel.play except [Session.take_turn]
 
 // Two innkeepers steer a sleepwalker toward their beds, with gates and one-way signs.
+// A `computer` innkeeper takes the best odds right now, as `hint` rates them. A `shrewd` one is a
+// computer that also counts its rival's best reply, and plays the move that `plan` lists first.
 data Options {
   town: u64?,                // the seed of the street map (it doesn't decide his turns)
   swan: Keeper = :human,     // who keeps the Swan, which moves first

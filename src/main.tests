@@ -31,16 +31,35 @@ test "the town that's named is the one that's played" with scenarios {
 }
 
 test "each inn goes to the keeper that's asked for" with scenarios {
+  set_time_limit(120s)
   (options, asked) = each(
     ("", "Swan Swan"),
     ("--bear human", "Swan Bear"),
     ("--swan computer --bear human", "Bear Bear"),
+    ("--bear shrewd", "Swan Swan"),
   )
   with_game(() => {
     // Town 7's inns are four blocks away, so he's still out after three turns.
     output = run_command("--town 7 {options}", input: "pass\n").stdout
     prompts = output.lines().filter(line => line.contains(", your move"))
     expect prompts.map(line => line[..4]).join(" ") == asked
+  })
+}
+
+test "in town 4, a shrewd Swan and a computer open differently" with scenarios {
+  set_time_limit(120s)
+  (keeper, opening) = each(
+    ("shrewd", "The Swan makes E4 to D4 one-way.          Bear 50.0% -> 35.5%"),
+    ("computer", "The Swan makes D4 to D3 one-way.          Bear 50.0% -> 34.1%"),
+  )
+  with_game(() => {
+    expect run_command("--town 4 --swan {keeper} --bear human").stdout.lines().has(opening)
+  })
+}
+
+test "--help explains shrewd" with scenarios {
+  with_game(() => {
+    expect run_command("--help").stdout.contains(each("human, computer, shrewd", "best reply"))
   })
 }
 

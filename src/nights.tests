@@ -31,6 +31,7 @@ test "all that two people are shown is true, whatever they do" (
 }
 
 test "all that's shown is true, whoever keeps the inns" {
+  set_time_limit(120s)
   keepers = Keepers { swan: each(Keeper.all), bear: each(Keeper.all) }
   var referee = Referee.new(Town.generate(7), [3; 16], keepers)
   for move in [gate("C3", "C4"), :pass, sign("E4", "F4")] {

@@ -94,3 +94,11 @@ pub fn Plan.of(board: Board) -> Plan uses nothing {
 pub fn Plan.ranked(self, walker: Junction) -> List<Forecast> {
   @forecasts.sorted_by(forecast => (-forecast.outlook(walker), -forecast.chance(walker)))
 }
+
+// The move that a plan would list first, for each corner that he could be at.
+pub fn choose_everywhere(board: Board) -> List<Move> uses nothing {
+  plan = Plan.of(board)
+  List.filled_by(junction_count, at => {
+    if board.town.layout.inn_at(at) is none { plan.ranked(at)[0].move } else { Move.pass }
+  })
+}

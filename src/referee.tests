@@ -9,6 +9,7 @@ import ./helpers { Attempt }
 import ./layout { Inn, Layout }
 import ./model
 import ./odds { Odds }
+import ./planner { Board, Plan }
 import ./screen { Shift }
 import ./session { Keeper, Keepers, Session }
 import ./story
@@ -21,6 +22,7 @@ pub type Referee {
   dice: Dice,
   route: List<Junction>,
   resting: Set<Inn> = Set(),
+  plans: Map<Board, Plan> = Map(),
   silent_blocks: Int = 0,
   unchecked: Deque<Text> = Deque(),
 }
@@ -30,7 +32,7 @@ pub fn Referee.new(town: Town, secret: [u8; 16], keepers: Keepers) -> Referee {
   night = Session.new(game, Dice.new(secret), keepers)
   var referee = Referee { night, keepers, game, dice: Dice.new(secret), route: [grid.center] }
   referee.listen()
-  if keepers.swan is :computer { referee.expect_odds(town) }
+  if keepers.swan is not :human { referee.expect_odds(town) }
   referee.expect_turns()
   referee
 }
@@ -162,21 +164,32 @@ fn Referee.is_anyone_playing(self) -> Bool { @has_a_say(:swan) or @has_a_say(:be
 fn Referee.viewer(self) -> Inn {
   match (@keepers.swan, @keepers.bear) {
     (:human, :human) => @game.turn
-    (:computer, :human) => :bear
-    (_, :computer) => :swan
+    (:computer | :shrewd, :human) => :bear
+    (_, :computer | :shrewd) => :swan
   }
 }
 
 // The turns that need no person, and then a prompt or the end of the night.
 fn Referee.expect_turns(edit self) {
   while not @is_over() and not @has_a_say(@game.turn) {
-    @expect_turn(if @keeper(@game.turn) is :human { :pass } else { computer.choose(@game) })
+    @expect_turn(match @keeper(@game.turn) {
+      :human => :pass
+      :computer => computer.choose(@game)
+      :shrewd => @first_in_plan()
+    })
   }
 
   expect @night.is_over() == @is_over()
   if @game.winner() is some(winner) { return @expect_ending(winner) }
   @expect_odds(@game.town)
   @expect_prompt()
+}
+
+// The model is too slow for whole nights, so this trusts the planner's ranking, which has tests of
+// its own.
+fn Referee.first_in_plan(edit self) -> Move {
+  board = Board.of(@game, @resting.has(@game.turn.rival()))
+  @plans.get_or_insert_by(board, () => Plan.of(board)).ranked(@game.walker)[0].move
 }
 
 fn Referee.expect_turn(edit self, move: Move) {

@@ -11,7 +11,7 @@ import ./planner { Board, Forecast, Plan }
 import ./story
 import ./town { Town }
 
-pub type Keeper = human | computer
+pub type Keeper = human | computer | shrewd
 pub data Keepers { swan: Keeper, bear: Keeper }
 
 fn Keepers.of(self, inn: Inn) -> Keeper {
@@ -203,13 +203,13 @@ fn Session.advance(edit self) {
   // Nobody loses a turn that they could use, or has a piece placed for them.
   claim before Session.take_turn(night, move) {
     not night.awaits_a_person()
-      and (move is :pass or night.keepers.of(night.game.turn) is :computer)
+      and (move is :pass or night.keepers.of(night.game.turn) is not :human)
   }
 
   // However long he wanders between prompts, nobody waits for a position to be rated twice.
   claim before computer.ranked_moves(game) { computer.ranked_moves(game) never called }
 
-  var chosen = Map<Duel, Move>()
+  var chosen = Map<Duel, Move>(), planned = Map<Board, List<Move>>()
   loop {
     invariant every game, move in chosen { game.allows(move) and computer.is_best(game, move) }
     invariant every game: Duel { chosen.has(game) or computer.ranked_moves(game) never called }
@@ -222,6 +222,10 @@ fn Session.advance(edit self) {
 
     move: Move = match @keepers.of(@game.turn) {
       :computer => chosen.get_or_insert_by(@game, () => computer.choose(@game))
+      :shrewd => {
+        board = @board()
+        planned.get_or_insert_by(board, () => planner.choose_everywhere(board))[@game.walker]
+      }
       :human => :pass
     }
 

@@ -33,6 +33,20 @@ test "the computer answers at once with its best move" {
   expect night.game == by_hand.game and night.game.turn == :swan
 }
 
+test "a shrewd innkeeper answers with the move that a plan lists first in its place" {
+  set_time_limit(120s)
+  line = each("pass", "rest")
+  start = Duel.new(Town.generate(4))
+  var by_hand = Session.new(start, Dice.new([0; 16]), two_people)
+  by_hand.respond(line)
+  _ = by_hand.take_output()
+  :play(listed) = commands.parse(by_hand.reply("plan")[..42]) else panic("a plan lists moves")
+
+  var night = Session.new(start, Dice.new([0; 16]), Keepers { swan: :human, bear: :shrewd })
+  played = night.reply(line).lines().filter(said => said.starts_with("The Bear "))
+  expect played[0].starts_with(story.move_made(:bear, listed))
+}
+
 test "a refused move is explained, and the same player is asked again" {
   var night = open_night(two_people)
   night.respond("gate a1 b1")
@@ -170,6 +184,7 @@ test "the printed route is every block that he walked, from the center to his be
 }
 
 test "a night plays to its end, whoever keeps the inns" {
+  set_time_limit(120s)
   keepers = Keepers { swan: each(Keeper.all), bear: each(Keeper.all) }
   var night = Session.new(Duel.new(Town.generate(3)), Dice.new([3; 16]), keepers)
   while not night.is_over() {
