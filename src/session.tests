@@ -210,6 +210,15 @@ test "a long night doesn't stall while the computer holds pieces that it has no 
   expect Inn.all.all(inn => night.game.stock(inn).gates == 1)
 }
 
+// Planning afresh on each of these turns would take hours.
+test "a long night doesn't stall while a shrewd innkeeper holds a piece" {
+  set_time_limit(120s)
+  watched = Keepers { swan: :shrewd, bear: :computer }
+  var night = Session.new(Duel.new(Town.generate(8127)), Dice.new([15; 16]), watched)
+  while not night.is_over() { night.play_on() }
+  expect night.route.size == 9969 and night.game.stock(:swan).gates == 1
+}
+
 test "help gives the commands, the limits on pieces and the map's legend" {
   var night = open_night(two_people)
   help = night.reply("help")

@@ -1,0 +1,23 @@
+#!/bin/sh
+# Checks how long the built program, $PROGRAM, keeps people waiting.
+set -eu
+
+# This limits processor time, so that other work on the machine can't fail the test.
+within_two_seconds() { (ulimit -t 2; exec "$PROGRAM" "$@") > out; }
+
+# Planning is slowest at the start, when the most moves and replies are allowed.
+echo plan | within_two_seconds --town 7
+[ "$(grep -c ', outlook ' out)" -eq 3 ]
+
+within_two_seconds --town 4 --swan shrewd --bear human < /dev/null
+grep -q '^Bear, your move' out
+
+for town in 8127 16589; do
+  echo rest | within_two_seconds --town "$town" --bear shrewd
+  tail -n 1 out | grep -q ' wins!$'
+done
+
+# When two computers play, a single read of their output gets the first turn, whole and alone.
+"$PROGRAM" --town 7 --swan shrewd --bear shrewd < /dev/null | dd bs=65536 count=1 of=out
+[ "$(grep -c '^He wanders from' out)" -eq 1 ]
+tail -n 2 out | grep -q '^Swan .* Bear$'
