@@ -62,13 +62,14 @@ fn best_replies(town: Town, mover: Inn, rival_stock: Stock) -> [Reply; junction_
   replies
 }
 
-// The mover's chance once the move is made, as `hint` rates it.
-pub fn Forecast.chance(self, walker: Junction) -> Chance { @replies[walker].before }
+// A move's figures from one corner: the mover's chance once it's made, and the average of their
+// chances after the reply at each exit.
+pub data Prospect { move: Move, chance: Chance, outlook: Chance }
 
-// The mover's chance after the reply, averaged over the exits from this corner.
-pub fn Forecast.outlook(self, walker: Junction) -> Chance {
+pub fn Forecast.prospect(self, walker: Junction) -> Prospect {
   exits = @map.exits(walker)
-  average(exits.sum(exit => Int(@replies[exit].after)), exits.size)
+  outlook = average(exits.sum(exit => Int(@replies[exit].after)), exits.size)
+  Prospect { move: @move, chance: @replies[walker].before, outlook }
 }
 
 // Rounds to the nearest tenth of a percent, with halves going up, but never to 0% or 100%.
@@ -91,8 +92,10 @@ pub fn Plan.of(board: Board) -> Plan uses nothing {
 }
 
 // Highest outlook first, and among equals in the order of a hint.
-pub fn Plan.ranked(self, walker: Junction) -> List<Forecast> {
-  @forecasts.sorted_by(forecast => (-forecast.outlook(walker), -forecast.chance(walker)))
+pub fn Plan.ranked(self, walker: Junction) -> List<Prospect> {
+  var ranked = @forecasts.map(forecast => forecast.prospect(walker))
+  ranked.sort_by(prospect => (-prospect.outlook, -prospect.chance))
+  ranked
 }
 
 // The move that a plan would list first, for each corner that he could be at.

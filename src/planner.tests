@@ -28,7 +28,7 @@ test "a forecast agrees with playing the move out" (
     expect forecast.replies[exit] == Reply { move: reply else :pass, before, after }
   }
 
-  expect forecast.outlook(game.walker) == model.outlook(sequels)
+  expect forecast.prospect(game.walker).outlook == model.outlook(sequels)
 }
 
 test "among equally good replies, it expects the one that's hinted first" {
@@ -62,8 +62,8 @@ test "every move is ranked as the model ranks it, ties and all" (
   turns: [(Attempt, Roll); 9],
 ) {
   game = duel_after(seed, turns)
-  ranked = Plan.of(Board.of(game, true)).ranked(game.walker).map(forecast => {
-    model.Prospect { move: forecast.move, outlook: forecast.outlook(game.walker) }
+  ranked = Plan.of(Board.of(game, true)).ranked(game.walker).map(prospect => {
+    model.Prospect { move: prospect.move, outlook: prospect.outlook }
   })
 
   expect ranked == model.plan(game, true)

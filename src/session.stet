@@ -7,7 +7,7 @@ import ./duel { Duel, Move }
 import ./grid { Junction }
 import ./layout { Inn }
 import ./odds { Chance, Odds, true_chance }
-import ./planner { Board, Forecast, Plan }
+import ./planner { Board, Forecast, Plan, Prospect }
 import ./story
 import ./town { Town }
 
@@ -150,7 +150,7 @@ fn Session.hint(edit self) {
 
 fn Session.plan(edit self) {
   ranked = Plan.of(@board()).ranked(@game.walker)
-  for forecast in ranked.first_items(listed_moves) { @say(@outlook_line(forecast)) }
+  for prospect in ranked.first_items(listed_moves) { @say(@outlook_line(prospect)) }
   @ask()
 }
 
@@ -158,7 +158,7 @@ fn Session.plan(edit self) {
 fn Session.plan_move(edit self, move: Move) {
   forecast = @board().forecast(move)
   for exit in forecast.map.exits(@game.walker).sorted() { @say(@sequel(forecast, exit)) }
-  @answer(@outlook_line(forecast))
+  @answer(@outlook_line(forecast.prospect(@game.walker)))
 }
 
 fn Session.board(self) -> Board { Board.of(@game, @resting.has(@game.turn.rival())) }
@@ -174,9 +174,8 @@ fn Session.sequel(self, forecast: Forecast, exit: Junction) -> Text {
   story.with_shift(sentence, @game.turn, reply.before, reply.after)
 }
 
-fn Session.outlook_line(self, forecast: Forecast) -> Text {
-  rating = @rating(forecast.move, forecast.chance(@game.walker))
-  story.with_outlook(rating, forecast.outlook(@game.walker))
+fn Session.outlook_line(self, prospect: Prospect) -> Text {
+  story.with_outlook(@rating(prospect.move, prospect.chance), prospect.outlook)
 }
 
 fn Session.rating(self, move: Move, chance: Chance) -> Text {
