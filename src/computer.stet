@@ -1,6 +1,7 @@
 // Rates moves by the odds, and picks the strongest. It's given only the duel, and never the dice.
 import ./duel { Duel, Move, Piece, Placement, Stock }
 import ./grid { junction_count }
+import ./layout { Layout }
 import ./odds { Chance, Odds, true_chance }
 import ./town { Town }
 
@@ -64,9 +65,23 @@ pub fn is_repeat(move: Move) -> Bool {
 // An allowed move, and the town that it leaves.
 pub data Choice { move: Move, town: Town }
 
+pub spec fn Choice.is_true_of(self, map: Layout, stock: Stock) -> Bool {
+  @move.is_allowed(map, stock) and @town.layout == @move.applied_to(map)
+}
+
 // What an innkeeper with these pieces could do to a town, in the order that's preferred among
 // equals.
 pub fn choices(town: Town, stock: Stock) -> List<Choice> {
+  claim every choice in result { choice.is_true_of(town.layout, stock) }
+  claim every move: Move {
+    if move.is_allowed(town.layout, stock) {
+      result.any(choice => choice.town.layout == move.applied_to(town.layout))
+    }
+  } by {
+    is_the_same_from_either_end(move, town.layout, stock)
+    prove result.any(choice => choice.move == as_listed(move))
+  }
+
   var found = List<Choice>()
   for move in all_moves() {
     if is_repeat(move) { continue }
@@ -75,6 +90,21 @@ pub fn choices(town: Town, stock: Stock) -> List<Choice> {
   }
 
   found
+}
+
+spec fn as_listed(move: Move) -> Move {
+  :place(placed) = move else return move
+  if is_repeat(move) {
+    :place(Placement { ..placed, from: placed.to, to: placed.from })
+  } else {
+    move
+  }
+}
+
+proof fn is_the_same_from_either_end(move: Move, map: Layout, stock: Stock) {
+  claim not is_repeat(as_listed(move))
+  claim as_listed(move).applied_to(map) == move.applied_to(map)
+  claim as_listed(move).is_allowed(map, stock) == move.is_allowed(map, stock)
 }
 
 // Every move that can be written down, which leaves it to the duel's rules to weed them out.

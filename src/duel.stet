@@ -130,6 +130,13 @@ pub fn Duel.play(edit self, move: Move, roll: Roll) {
       }
   }
 
+  // The rival may then make just the replies that a plan allows for.
+  claim every reply: Move {
+    if succeeds {
+      @allows(reply) == reply.is_allowed(before.map_after(move), before.stock(before.turn.rival()))
+    }
+  }
+
   @town = @town_after(move)
   if move is :place(placed) {
     edit stock = if @turn is :swan { @swan_stock } else { @bear_stock }

@@ -7,7 +7,7 @@ import ./duel { Duel, Move }
 import ./grid { Junction }
 import ./layout { Inn }
 import ./odds { Chance, Odds, true_chance }
-import ./planner { Board, Forecast, Plan, Prospect }
+import ./planner { Board, Forecast, Plan, Prospect, Reply }
 import ./story
 import ./town { Town }
 
@@ -149,6 +149,11 @@ fn Session.hint(edit self) {
 }
 
 fn Session.plan(edit self) {
+  spec night = old self
+  claim before Session.outlook_line(_, prospect) {
+    Session.outlook_line called or night.board().is_shrewdest(prospect.move, night.game.walker)
+  }
+
   ranked = Plan.of(@board()).ranked(@game.walker)
   for prospect in ranked.first_items(listed_moves) { @say(@outlook_line(prospect)) }
   @ask()
@@ -156,15 +161,54 @@ fn Session.plan(edit self) {
 
 // Shows the working for one move, with his exits in the map's reading order.
 fn Session.plan_move(edit self, move: Move) {
+  claim succeeds == (old @game).allows(move)
+  claim before Session.outlook_line(_, prospect) { prospect.move == move }
+  claim before Session.sequel(_, shown, exit) {
+    shown.move == move and (old @game).map_after(move).may_walk((old @game).walker, exit)
+  }
+
   forecast = @board().forecast(move)
   for exit in forecast.map.exits(@game.walker).sorted() { @say(@sequel(forecast, exit)) }
   @answer(@outlook_line(forecast.prospect(@game.walker)))
 }
 
-fn Session.board(self) -> Board { Board.of(@game, @resting.has(@game.turn.rival())) }
+fn Session.board(self) -> Board {
+  spec rival = @game.turn.rival()
+  claim result.town == @game.town,
+    result.mover == @game.turn,
+    result.stock == @game.stock(@game.turn)
+
+  // A rival who rests can only pass, and any other can use the pieces that they have left.
+  claim if @resting.has(rival) {
+    result.rival_stock.is_empty()
+  } else {
+    result.rival_stock == @game.stock(rival)
+  }
+
+  Board.of(@game, @resting.has(@game.turn.rival()))
+}
 
 // What follows a move if he takes this exit.
 fn Session.sequel(self, forecast: Forecast, exit: Junction) -> Text {
+  proved require forecast.is_true_of(@board())
+
+  spec map = @game.map_after(forecast.move)
+  claim before story.bedtime(at, inn) { at == exit and map.address(inn) == exit }
+  claim before story.best_reply(at, rival, _) {
+    at == exit and rival != @game.turn and map.inn_at(exit) is none
+  }
+
+  // The reply that's named is the rival's best, and the figures beside it are that reply's.
+  claim before story.with_shift(_, inn, from, to) {
+    inn == @game.turn and every story.best_reply(_, _, move) returned _ {
+      Reply { move, before: from, after: to }.is_best(@board(), map, exit)
+    }
+  }
+
+  claim before story.with_shift(_, inn, from, to) {
+    from == true_chance(map, inn, exit) and to == @board().chance_after_reply(map, exit)
+  }
+
   reply = forecast.replies[exit]
   sentence = match forecast.map.inn_at(exit) {
     some(inn) => story.bedtime(exit, inn)
@@ -175,6 +219,13 @@ fn Session.sequel(self, forecast: Forecast, exit: Junction) -> Text {
 }
 
 fn Session.outlook_line(self, prospect: Prospect) -> Text {
+  proved require prospect.is_true_of(@board(), @game.walker)
+
+  claim before Session.rating(_, move, _) { move == prospect.move }
+  claim before story.with_outlook(_, outlook) {
+    outlook == @board().outlook(prospect.move, @game.walker)
+  }
+
   story.with_outlook(@rating(prospect.move, prospect.chance), prospect.outlook)
 }
 
@@ -207,11 +258,14 @@ fn Session.advance(edit self) {
 
   // However long he wanders between prompts, nobody waits for a position to be rated twice.
   claim before computer.ranked_moves(game) { computer.ranked_moves(game) never called }
+  claim before Plan.of(board) { Plan.of(board) never called }
 
   var chosen = Map<Duel, Move>(), planned = Map<Board, List<Move>>()
   loop {
     invariant every game, move in chosen { game.allows(move) and computer.is_best(game, move) }
     invariant every game: Duel { chosen.has(game) or computer.ranked_moves(game) never called }
+    invariant every board: Board { planned.has(board) or Plan.of(board) never called }
+    invariant every board, moves in planned { board.is_shrewdest_everywhere(moves) }
 
     if @game.winner() is some(winner) { return @show_ending(winner) }
     if @is_asked(@game.turn) {
@@ -236,6 +290,7 @@ fn Session.advance(edit self) {
 fn Session.take_turn(edit self, move: Move) {
   proved require @game.winner() is none, @game.allows(move)
   proved require if @keepers.of(@game.turn) is :computer { computer.is_best(@game, move) }
+  proved require if @keepers.of(@game.turn) is :shrewd { @board().is_shrewdest(move, @game.walker) }
 
   // Each turn is played once, with a fresh roll.
   claim Duel.play.calls.size == 1, Dice.roll.calls.size == 1
