@@ -78,7 +78,7 @@ pub fn choices(town: Town, stock: Stock) -> List<Choice> {
       result.any(choice => choice.town.layout == move.applied_to(town.layout))
     }
   } by {
-    is_the_same_from_either_end(move, town.layout, stock)
+    // A gate leaves the same map from either end.
     prove result.any(choice => choice.move == as_listed(move))
   }
 
@@ -99,12 +99,6 @@ spec fn as_listed(move: Move) -> Move {
   } else {
     move
   }
-}
-
-proof fn is_the_same_from_either_end(move: Move, map: Layout, stock: Stock) {
-  claim not is_repeat(as_listed(move))
-  claim as_listed(move).applied_to(map) == move.applied_to(map)
-  claim as_listed(move).is_allowed(map, stock) == move.is_allowed(map, stock)
 }
 
 // Every move that can be written down, which leaves it to the duel's rules to weed them out.

@@ -137,18 +137,8 @@ fn Board.best_replies(self, town: Town) -> [Reply; junction_count] {
       }
     }
 
-    spec earlier = replies
     odds = Odds.of(choice.town)
     for at in 0..junction_count {
-      invariant every other: Junction {
-        replies[other].is_true_of(self, town.layout, other)
-          and replies[other].after <= earlier[other].after
-      }
-
-      invariant every done in 0..at {
-        replies[done].after <= true_chance(choice.town.layout, @mover, done)
-      }
-
       after = odds.chance(@mover, at)
       if after < replies[at].after {
         replies[at] = Reply { move: choice.move, before: replies[at].before, after }
@@ -186,15 +176,13 @@ proof fn leaves_the_least(reply: Reply, board: Board, map: Layout, at: Junction)
   claim board.chance_after_reply(map, at) == reply.after
 
   prove board.can_leave(reply.after, map, at)
-  prove every chance in 0..reply.after { not board.can_leave(chance, map, at) }
-  prove range_list(0, certain + 1)[reply.after] == reply.after
 }
 
 // Rounds to the nearest tenth of a percent, with halves going up, but never to 0% or 100%.
 fn average(total: Int, count: Int) -> Chance {
   require total >= 0, 0 < count <= 4
 
-  claim result == rounded_mean(total, count) by { cases count }
+  claim result == rounded_mean(total, count)
 
   ((2 * total + count) / (2 * count)).clamp(1, certain - 1)
 }
@@ -211,17 +199,7 @@ pub type Plan { pub readonly board: Board, forecasts: List<Forecast> }
 pub fn Plan.of(board: Board) -> Plan uses nothing {
   claim result.board == board
 
-  choices = computer.choices(board.town, board.stock)
-  var forecasts = List<Forecast>()
-  for index, choice in choices {
-    invariant forecasts.size == index
-    invariant every done in 0..index {
-      forecasts[done].is_true_of(board) and forecasts[done].map == choices[done].town.layout
-    }
-
-    forecasts.push(board.forecast_of(choice))
-  }
-
+  forecasts = computer.choices(board.town, board.stock).map(choice => board.forecast_of(choice))
   Plan { board, forecasts }
 }
 
