@@ -9,6 +9,7 @@ Build it with `stet build`, and then:
     tmp/main                    # you keep the Swan, and the computer keeps the Bear
     tmp/main --town 7           # a particular map (his turns still differ each time)
     tmp/main --bear human       # two people at one keyboard
+    tmp/main --bear shrewd      # a stronger opponent, who plans for your reply
     tmp/main --swan computer    # watch the computer play itself
 
 ## Playing
@@ -37,13 +38,31 @@ between the `@` marks. This is town 7, after `try gate C3 C4`:
 | `rest` | pass for the rest of the night |
 | `try gate C2 D2` | see the odds after a gate or a sign, without placing it |
 | `hint` | list the three strongest moves, as the computer rates them |
+| `plan` | list the three strongest moves once your rival's reply is counted |
+| `plan gate C2 D2` | see your rival's best replies to a gate, a sign or a pass |
 | `map`, `help`, `quit` | show the map, list the commands, or leave |
 
 You have two gates and three signs. A street holds one piece, for good, and a street to an inn's
 door holds none. Every corner has to keep a way to each inn. When nobody has anything more to
 place, he walks on until he finds a bed, and you're shown his whole route.
 
-The computer takes the move that gives it the best odds right now. It doesn't plan for your reply.
+## Planning
+
+The odds after a move flatter it, since your rival moves next. Its *outlook* is your chance after
+their best reply, averaged over the exits that he may take. A rival who rests always passes. This is
+`plan sign F2 E2` in town 7:
+
+```text
+At D2, the Bear's best is sign B4 C4      Swan 63.9% -> 48.8%
+At C3, the Bear's best is sign B4 C4      Swan 73.1% -> 50.4%
+At E3, the Bear's best is sign B4 C4      Swan 67.1% -> 49.6%
+At D4, the Bear's best is sign B4 C4      Swan 70.7% -> 51.2%
+sign F2 E2                                Swan 50.0% -> 68.7%, outlook 50.0%
+```
+
+`--swan` and `--bear` each take `human`, `computer` or `shrewd`. A `computer` takes the move that
+gives it the best odds right now, and doesn't plan for your reply. A `shrewd` innkeeper is a computer
+that does: it always plays the move that `plan` would list first in its place.
 
 ## What's proved, and what's tested
 
@@ -52,8 +71,8 @@ Proved:
   corner.
 - A move is accepted exactly when the rules above allow it. It changes one street, uses one of the
   mover's pieces and hands over the turn. A pass only hands over the turn.
-- A refusal gives a true reason. A refused move, a mistyped line, `try`, `hint`, `map` and `help`
-  leave the duel as it was, and don't roll the die.
+- A refusal gives a true reason. A refused move, a mistyped line, `try`, `hint`, `plan`, `map` and
+  `help` leave the duel as it was, and don't roll the die.
 - Only `quit` ends the game before he's in bed, and only your own `rest` makes you rest. While
   you're still asked for moves, none is made for you.
 - After each turn he walks one block, never through a gate, against a sign or out of an inn. That
@@ -68,9 +87,17 @@ Proved:
 - The map, the bar, `try`, `hint` and the report of each turn are given true chances, for the right
   inn, streets and place. The ending is given the winner and his whole route. The proof stops where
   those are turned into text.
-- On its turns the computer plays an allowed move, and no allowed move would give it a higher true
+- On its turns a `computer` plays an allowed move, and no allowed move would give it a higher true
   chance from where he stands. That compares chances as they're shown, to a tenth of a percent.
-- However long he walks between two prompts, the computer never thinks about a position twice.
+- A reply that `plan` names is one that your rival may make there, and none that they may make would
+  leave you a lower chance. The chances beside it are true ones.
+- Each outlook that `plan` is given to print is the rounded average of the least chances that your
+  rival can leave you at his exits, and is never 0% or 100%. No allowed move has a better one than
+  the move that's listed first.
+- On its turns a shrewd innkeeper plays an allowed move, and no allowed move has a better outlook.
+- However long he walks between two prompts, a `computer` never thinks about a position twice, and a
+  shrewd innkeeper plans only once for each map. When two computers play, that's proved between one
+  reported turn and the next.
 
 Enforced by the compiler: only `src/dice.stet` can read the seed, the die can't be copied to look
 ahead, and no other part of the game can make a die with a seed of its own choosing.
@@ -84,10 +111,14 @@ Only tested:
   simulated nights.
 - What's printed, and when. A referee in the tests follows whole nights, and reads back the maps,
   bars, chances, prompts and the final route. It checks that `hint` lists the three best moves.
+- `plan` lists three moves and every open exit, in order, as a slow model that plays each move out
+  does.
+- A `plan` or a shrewd turn takes under two seconds (about 0.4 when it was measured), and two
+  computers' turns appear as they're played.
 - Who is still asked for a move, after resting or running out of pieces, and that each innkeeper
   starts with two gates and three signs.
 - The die is fair, each roll is a fresh SipHash-2-4 of a count, and nothing that's shown before he
   moves depends on it. That nobody can predict SipHash without its seed is taken on trust.
 - Every town starts at exactly even odds.
-- Which move the computer prefers among equals.
+- Which move comes first among equals: for either kind of computer, in a list, and as a reply.
 - Reading commands and options.
