@@ -96,8 +96,8 @@ Proved:
   the move that's listed first.
 - On its turns a shrewd innkeeper plays an allowed move, and no allowed move has a better outlook.
 - However long he walks between two prompts, a `computer` never thinks about a position twice, and a
-  shrewd innkeeper plans only once for each map. When two computers play, that's proved between one
-  reported turn and the next.
+  shrewd innkeeper never plans twice for the same map and pieces. When two computers play, that's
+  proved between one reported turn and the next.
 
 Enforced by the compiler: only `src/dice.stet` can read the seed, the die can't be copied to look
 ahead, and no other part of the game can make a die with a seed of its own choosing.
