@@ -1,7 +1,11 @@
 # Notes
 
 ## Open questions
-None.
+- Should a head start be allowed to cut a corner off? The ticket's bad entries don't include one
+  that does, such as the second of `gate A1 B1, gate A1 A2`. But leaving no way to a bed breaks
+  rule 1, and leaving a way to only one inn breaks the rule in the help, that every corner keeps a
+  way to each. So both are refused like any other mistake in the list, with the sentence from play.
+  If the list also has a mistake that the ticket names, that's the one that's reported.
 
 ## Rules that must always hold
 1. No move leaves the sleepwalker anywhere he can't reach a bed.
@@ -18,9 +22,18 @@ None.
 9. A reply that `plan` shows is one that my rival could really make there, and none that they could
    make would leave me a lower chance.
 10. Planning costs me nothing, and tells nobody where he'll turn next.
+11. A head start costs nobody a piece or a turn: each innkeeper has two gates and three signs, the
+    Swan moves first, and he's still at D3.
+12. A night never begins with only part of my list on the map, or with a piece that I didn't list.
 
 ## Other rules
-- The Swan moves first, and he starts at D3. A town looks the same upside down, with the inns swapped.
+- The Swan moves first, and he starts at D3. Before any head start, a town looks the same upside
+  down, with the inns swapped.
+- A mistake in a head start ends the program with exit code 2, nothing on standard output and one
+  line on standard error. With more than four entries, counting empty ones, it says that four is the
+  most. Otherwise it quotes the first bad entry as it was typed, less the spaces around it, and says
+  what's wrong. `pass`, an empty entry and an empty list are all bad.
+- If `--head-start` is given more than once, its lists count as one, so that no piece is dropped.
 - He can reach an inn while pieces are still unplayed, and that ends the duel.
 - An innkeeper who has no pieces left passes without being asked.
 - The computer compares chances as they're shown, to a tenth of a percent. Among equals it prefers
