@@ -92,18 +92,23 @@ pub fn Move.try_on(self, town: Town, stock: Stock) -> Town {
   claim if succeeds { result.layout == @applied_to(town.layout) }
   claim if fails reason { reason.is_true_of(self, town.layout, stock) }
 
-  :place(Placement { piece, from, to }) = self else return town
-  map = town.layout
-  if stock.count(piece) == 0 { fail Refusal.none_left(piece) }
-  match map.street(from, to) {
+  :place(placed) = self else return town
+  if stock.count(placed.piece) == 0 { fail Refusal.none_left(placed.piece) }
+  changed = placed.put_on(town.layout)
+  Town.of(changed) catch why { fail Refusal.unfit(why) }
+}
+
+// Adds a piece to a map, if its street can hold one. The map that it leaves may be unfit.
+pub fn Placement.put_on(self, map: Layout) -> Layout {
+  match map.street(@from, @to) {
     :missing => fail Refusal.no_street
     :gated | :one_way(_) => fail Refusal.street_taken
     :open => {}
   }
 
-  if map.inn_at(from) is not none or map.inn_at(to) is not none { fail Refusal.inn_door }
-  street: Street = if piece is :gate { :gated } else { :one_way(to) }
-  Town.of(map.with_street(from, to, street)) catch why { fail Refusal.unfit(why) }
+  if map.inn_at(@from) is not none or map.inn_at(@to) is not none { fail Refusal.inn_door }
+  street: Street = if @piece is :gate { :gated } else { :one_way(@to) }
+  map.with_street(@from, @to, street)
 }
 
 spec fn pieces_used(move: Move, piece: Piece) -> Int {
