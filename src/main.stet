@@ -1,7 +1,9 @@
 import cli
 import io
+import system
 import ./dice { Dice }
 import ./duel { Duel }
+import ./head_start
 import ./session { Keeper, Keepers, Session }
 import ./story
 import ./town { Town }
@@ -13,24 +15,31 @@ claim never uses Duel.play except [Session.take_turn]
 // Two innkeepers steer a sleepwalker toward their beds, with gates and one-way signs.
 // A `computer` innkeeper takes the best odds right now, as `hint` rates them. A `shrewd` one is a
 // computer that also counts its rival's best reply, and plays the move that `plan` lists first.
+// To give one side better odds, begin the night with one to four gates and signs already standing,
+// as in --town 7 --head-start "sign B4 C4, gate C2 D2". They cost neither inn a piece or a turn.
 data Options {
-  town: u64?,                // the seed of the street map (it doesn't decide his turns)
-  swan: Keeper = :human,     // who keeps the Swan, which moves first
-  bear: Keeper = :computer,  // who keeps the Bear
+  town: u64?,                     // the seed of the street map (it doesn't decide his turns)
+  swan: Keeper = :human,          // who keeps the Swan, which moves first
+  bear: Keeper = :computer,       // who keeps the Bear
+  head_start: List<cli.AnyText>,  // gates and signs as they're typed in play, with commas between
 }
 
-Options is cli.Cli { town as "--town NUMBER", swan as "--swan", bear as "--bear" }
+Options is cli.Cli {
+  town as "--town NUMBER", swan as "--swan", bear as "--bear", head_start as "--head-start LIST"
+}
 
 // A town that's picked for you has a short number, so that it's easy to ask for again.
 const short_seeds = 100_000
 
 fn play(options: Options) {
   seed = options.town else u64(Random.below(short_seeds))
+  entries = options.head_start.flat_map(list => head_start.entries_of(list.text()))
+  game = Duel.new(head_start.set_up(Town.generate(seed), entries))
   Console.print("STEERING THE SLEEPWALKER, town {seed}\n\n{story.introduction}\n")
   Console.print(story.help())
 
   keepers = Keepers { swan: options.swan, bear: options.bear }
-  var night = Session.new(Duel.new(Town.generate(seed)), Dice.secret(), keepers)
+  var night = Session.new(game, Dice.secret(), keepers)
   var input = io.stdin()
   loop {
     for text in night.take_output() { Console.print(text) }
@@ -46,6 +55,13 @@ fn play(options: Options) {
 
 fn main() -> u8 {
   options = cli.read<Options>("sleepwalker") catch e { return cli.report(e) }
-  play(options) catch e { return io.report(1, "sleepwalker: {e}") }
+  play(options) catch e {
+    return match e {
+      head_start.Mistake(mistake) =>
+        io.report(2, "sleepwalker: {system.unquoted_line(story.bad_head_start(mistake))}")
+      io.Error(reason) => io.report(1, "sleepwalker: {reason}")
+    }
+  }
+
   0
 }

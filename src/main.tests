@@ -1,5 +1,5 @@
 // These tests run the real main on a simulated machine.
-import server/scenarios { run_command }
+import server/scenarios { CommandResult, run_command }
 import ./grid
 import ./screen
 
@@ -81,5 +81,124 @@ test "a bad option is refused" with scenarios {
   with_game(() => {
     result = run_command(each("--town -1", "--town 18446744073709551616", "--bear cat", "extra"))
     expect result.exit_code == 2 and result.stdout == ""
+  })
+}
+
+test "the first map shows a head start, and nothing else announces it" with scenarios {
+  with_game(() => {
+    usual = run_command("--town 7").stdout
+    result = run_command("--town 7 --head-start 'sign B4 C4'", input: "hint\n")
+    expect result.exit_code == 0 and result.stderr == ""
+    expect result.stdout == usual.cut_text("The Swan's chance").0 + """
+      The Swan's chance from each corner, in percent, if nothing more is placed:
+            A          B          C          D          E          F          G
+      1   56.4 ----- 43.8 ----- 35.7 ----- 28.6 ----- 20.7 ----- 12.8 -----  6.4
+            |          |          |          |                     |          |
+      2   69.1       39.3 ----- 34.8 ----- 29.3 ----- 22.5 ----- 11.3 -----[BEAR]
+            |                                |          |          |          |
+      3   81.7 ----- 76.0       32.9 -----@31.3@----- 26.9       10.0 -----  8.8
+            |          |          |          |                                |
+      4  [SWAN]----- 70.4 ->>>- 34.5 ----- 36.1 ----- 35.3 ----- 33.2       16.2
+            |          |                     |          |          |          |
+      5   85.5 ----- 71.0 ----- 57.1 ----- 43.3 ----- 36.6 ----- 31.2 ----- 23.7
+
+      Swan 31.3% [================..................................] 68.7% Bear
+
+      Swan, your move (2 gates and 3 signs left):
+      sign F2 E2                                Swan 31.3% -> 50.0%
+      gate E2 F2                                Swan 31.3% -> 45.3%
+      sign D5 C5                                Swan 31.3% -> 42.0%
+      Swan, your move (2 gates and 3 signs left):
+      You turn in for the night, and leave him wandering.
+
+      """
+  })
+}
+
+test "a head start's streets are taken, and a try counts its pieces" with scenarios {
+  with_game(() => {
+    options = "--town 7 --head-start ' GATE c3 C4 ,sign f2  e2' --bear human"
+    output = run_command(options, input: "gate C4 C3\nsign E2 F2\ntry sign D3 D4\n").stdout
+    expect output.count("That street already has a gate or a sign.\n") == 2
+    expect output.count("Swan, your move (2 gates and 3 signs left):\n") == 4
+    expect output.lines().has("sign D3 D4                                Swan 64.8% -> 70.5%")
+  })
+}
+
+const four_pieces = "--town 4 --head-start 'sign E4 E5, gate D3 D4, gate D4 E4, gate E2 E3'"
+
+test "a plan counts a head start's pieces" with scenarios {
+  set_time_limit(120s)
+  with_game(() => {
+    output = run_command("{four_pieces} --bear shrewd", input: "plan\nplan pass\n").stdout
+    plans = """
+      Swan 83.7% [==========================================........] 16.3% Bear
+
+      Swan, your move (2 gates and 3 signs left):
+      sign D1 D2                                Swan 83.7% -> 96.1%, outlook 90.5%
+      gate D1 D2                                Swan 83.7% -> 91.2%, outlook 86.2%
+      sign G2 F2                                Swan 83.7% -> 91.6%, outlook 83.3%
+      Swan, your move (2 gates and 3 signs left):
+      At D2, the Bear's best is sign C2 C1      Swan 80.6% -> 66.3%
+      At C3, the Bear's best is sign A3 A4      Swan 86.8% -> 76.3%
+      At E3, the Bear's best is sign C2 C1      Swan 83.7% -> 71.7%
+      pass                                      Swan 83.7% -> 83.7%, outlook 71.4%
+      Swan, your move (2 gates and 3 signs left):
+      You turn in for the night, and leave him wandering.
+
+      """
+    expect output.ends_with(plans)
+  })
+}
+
+test "both kinds of computer count a head start's pieces" with scenarios {
+  set_time_limit(120s)
+  keeper = each("computer", "shrewd")
+  with_game(() => {
+    output = run_command("{four_pieces} --swan {keeper} --bear human").stdout
+    expect output.lines().has("The Swan makes D1 to D2 one-way.          Bear 16.3% -> 3.9%")
+  })
+}
+
+test "head starts that are given apart count as one list" with scenarios {
+  with_game(() => {
+    apart = run_command("--town 7 --head-start 'sign B4 C4' --head-start 'gate C2 D2'")
+    expect apart == run_command("--town 7 --head-start 'sign B4 C4, gate C2 D2'")
+      and apart.exit_code == 0
+    expect run_command("{four_pieces} --head-start 'sign D1 D2'").stderr
+      .contains("four is the most")
+  })
+}
+
+test "a bad entry in a head start is quoted on one line, and no night begins" with scenarios {
+  not_a_piece = "That isn't a gate or a sign with two junctions (A1 to G5)."
+  (list, entry, reason) = each(
+    (
+      "sign B4 C4, gate A1 C1",
+      "gate A1 C1",
+      "No street joins those two. Name the ends of a single block.",
+    ),
+    ("gate A2 B2", "gate A2 B2", "No street joins those two. Name the ends of a single block."),
+    ("gate C2 D2, sign D2 C2", "sign D2 C2", "That street already has a gate or a sign."),
+    ("sign B4 A4", "sign B4 A4", "A street to an inn's door has to stay clear."),
+    ("gate A1 B1, gate A1 A2", "gate A1 A2", "That would leave no way to a bed from A1."),
+    ("gate A1 B1, gate A3 B3", "gate A3 B3", "That would leave no way to the Bear from A1."),
+    ("sign B4 C4, pass", "pass", not_a_piece),
+    ("sign B4 C4,", "", not_a_piece),
+    ("", "", not_a_piece),
+    ("-gate C2 D2", "-gate C2 D2", not_a_piece),
+    ("gate C2 D2\nsign B4 C4", `gate C2 D2\x0asign B4 C4`, not_a_piece),
+  )
+  with_game(() => {
+    stderr = "sleepwalker: \"{entry}\" in the head start: {reason}\n"
+    expect run_command("--town 7 --head-start '{list}'") == CommandResult { exit_code: 2, stderr }
+  })
+}
+
+test "a head start of five pieces is refused" with scenarios {
+  with_game(() => {
+    list = "sign B4 C4, sign F2 E2, gate C3 C4, gate C1 C2, gate E4 E5"
+    stderr = "sleepwalker: The head start has too many entries: four is the most.\n"
+    expect run_command("--town 7 --head-start '{list}'") == CommandResult { exit_code: 2, stderr }
   })
 }

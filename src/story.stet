@@ -3,6 +3,7 @@ import ./commands
 import ./drawing { percent }
 import ./duel { Move, Placement, Refusal, Stock }
 import ./grid { Junction, name }
+import ./head_start
 import ./layout { Inn }
 import ./odds { Chance }
 
@@ -64,6 +65,15 @@ pub fn refusal(reason: Refusal) -> Text {
     :unfit(:strands(corner)) => "That would leave no way to a bed from {name(corner)}."
     :unfit(:cuts_off(corner, inn)) =>
       "That would leave no way to the {inn.title} from {name(corner)}."
+  }
+}
+
+pub fn bad_head_start(mistake: head_start.Mistake) -> Text {
+  match mistake {
+    :too_many => "The head start has too many entries: four is the most."
+    :not_a_piece(entry) =>
+      "\"{entry}\" in the head start: That isn't a gate or a sign with two junctions (A1 to G5)."
+    :refused(entry, reason) => "\"{entry}\" in the head start: {refusal(reason)}"
   }
 }
 
