@@ -2,8 +2,10 @@ import cli
 import io
 import system
 import ./dice { Dice }
-import ./duel { Duel }
+import ./duel { Duel, Stock }
+import ./grid
 import ./head_start
+import ./layout { Inn }
 import ./session { Keeper, Keepers, Session }
 import ./story
 import ./town { Town }
@@ -11,6 +13,13 @@ import ./town { Town }
 // Nothing but a turn rolls the dice or plays a move.
 claim never uses Dice.roll except [Session.take_turn]
 claim never uses Duel.play except [Session.take_turn]
+
+// A head start costs nobody a piece or a turn.
+claim before Session.new(game, _, _) {
+  game.turn == :swan
+    and grid.parse("D3") == game.walker
+    and every inn: Inn { game.stock(inn) == Stock { gates: 2, signs: 3 } }
+}
 
 // Two innkeepers steer a sleepwalker toward their beds, with gates and one-way signs.
 // A `computer` innkeeper takes the best odds right now, as `hint` rates them. A `shrewd` one is a
@@ -31,10 +40,22 @@ Options is cli.Cli {
 // A town that's picked for you has a short number, so that it's easy to ask for again.
 const short_seeds = 100_000
 
+fn Options.head_start_entries(self) -> List<Text> {
+  @head_start.flat_map(list => head_start.entries_of(list.text()))
+}
+
 fn play(options: Options) {
+  // The night begins with the whole list on the map, and no other piece.
+  claim before Session.new(game, _, _) {
+    last Town.generate returned bare
+      and head_start.adds_exactly(options.head_start_entries(), bare.layout, game.town.layout)
+  }
+
+  // Nothing is printed for a list that has a mistake.
+  claim before Console.print(_) { head_start.set_up returned _ }
+
   seed = options.town else u64(Random.below(short_seeds))
-  entries = options.head_start.flat_map(list => head_start.entries_of(list.text()))
-  game = Duel.new(head_start.set_up(Town.generate(seed), entries))
+  game = Duel.new(head_start.set_up(Town.generate(seed), options.head_start_entries()))
   Console.print("STEERING THE SLEEPWALKER, town {seed}\n\n{story.introduction}\n")
   Console.print(story.help())
 
