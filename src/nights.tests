@@ -1,5 +1,6 @@
 // Whole nights, with a referee who checks every line that's printed.
 import ./duel { Move }
+import ./head_start
 import ./helpers { Attempt, gate, open_duel, sign }
 import ./referee { Referee }
 import ./session { Keeper, Keepers }
@@ -41,6 +42,15 @@ test "all that's shown is true, whoever keeps the inns" {
     referee.play(move)
   }
 
+  while not referee.is_over() { referee.rest() }
+}
+
+test "a head start's pieces stand all night, in every map and chance that's shown" {
+  set_time_limit(120s)
+  entries = head_start.entries_of("sign E4 E5, gate D3 D4, gate D4 E4, gate E2 E3")
+  keepers =
+    each(Keepers { swan: :human, bear: :shrewd }, Keepers { swan: :computer, bear: :computer })
+  var referee = Referee.new(head_start.set_up(Town.generate(4), entries), [3; 16], keepers)
   while not referee.is_over() { referee.rest() }
 }
 
