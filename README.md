@@ -64,11 +64,32 @@ sign F2 E2                                Swan 50.0% -> 68.7%, outlook 50.0%
 gives it the best odds right now, and doesn't plan for your reply. A `shrewd` innkeeper is a computer
 that does: it always plays the move that `plan` would list first in its place.
 
+## A head start
+
+To give one side better odds, begin the night with a few pieces already standing:
+
+    tmp/main --town 7 --head-start "sign B4 C4, gate C2 D2"
+
+List one to four gates and signs, in any mix, as you'd type them in play and with commas between
+them. They belong to neither inn, cost nobody a piece or a turn, and stand for good. The first map
+shows them, and whom they favor: in town 7, `sign F2 E2` starts the Swan at 68.7%, and `sign B4 C4`
+does the same for the Bear. Streets differ from town to town, so name one with `--town`.
+
+Each piece needs a street of its own that doesn't lead to an inn's door, and every corner has to
+keep a way to each inn. If the list has a mistake, no night begins: the program says what's wrong on
+standard error, and exits with code 2.
+
 ## What's proved, and what's tested
 
 Proved:
 - On every map that's played, a bed can be reached from every junction, and both inns from every
   corner.
+- Every night begins with two gates and three signs for each innkeeper, the Swan to move and the
+  sleepwalker at D3, with or without a head start.
+- A head start is accepted exactly when it has at most four entries, and each is a gate or a sign
+  that the rules allow after those before it. The night then begins with every entry's piece added
+  to the town, and no other street changed. Splitting the list at its commas and reading each
+  entry's words are only tested.
 - A move is accepted exactly when the rules above allow it. It changes one street, uses one of the
   mover's pieces and hands over the turn. A pass only hands over the turn.
 - A refusal gives a true reason. A refused move, a mistyped line, `try`, `hint`, `plan`, `map` and
@@ -115,10 +136,10 @@ Only tested:
   does.
 - A `plan` or a shrewd turn takes under two seconds (about 0.4 when it was measured), and two
   computers' turns appear as they're played.
-- Who is still asked for a move, after resting or running out of pieces, and that each innkeeper
-  starts with two gates and three signs.
+- Who is still asked for a move, after resting or running out of pieces.
+- What a mistake in a head start prints, which entry it quotes, and its exit code.
 - The die is fair, each roll is a fresh SipHash-2-4 of a count, and nothing that's shown before he
   moves depends on it. That nobody can predict SipHash without its seed is taken on trust.
-- Every town starts at exactly even odds.
+- Without a head start, every town starts at exactly even odds.
 - Which move comes first among equals: for either kind of computer, in a list, and as a reply.
 - Reading commands and options.
