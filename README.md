@@ -81,41 +81,53 @@ standard error, and exits with code 2.
 
 ## What's proved, and what's tested
 
-Proved:
-- On every map that's played, a bed can be reached from every junction, and both inns from every
-  corner.
+The proofs begin once a command or an option has been read, and stop where an answer is turned into
+text. Reading and printing are only tested, and that includes splitting a head start at its commas.
+
+A *corner* is a junction without an inn. A *true chance* is 100% or 0% at an inn, and at a corner
+it's the average of those at its open exits. Wherever chances are compared or go into an outlook,
+they're taken as they're shown, to a tenth of a percent.
+
+Proved, of the rules:
+- On every map that's played, both inns can be reached from every corner.
 - Every night begins with two gates and three signs for each innkeeper, the Swan to move and the
   sleepwalker at D3, with or without a head start.
 - A head start is accepted exactly when it has at most four entries, and each is a gate or a sign
   that the rules allow after those before it. The night then begins with every entry's piece added
-  to the town, and no other street changed. Splitting the list at its commas and reading each
-  entry's words are only tested.
+  to the town, and no other street changed.
 - A move is accepted exactly when the rules above allow it. It changes one street, uses one of the
   mover's pieces and hands over the turn. A pass only hands over the turn.
-- A refusal gives a true reason. A refused move, a mistyped line, `try`, `hint`, `plan`, `map` and
-  `help` leave the duel as it was, and don't roll the die.
-- Only `quit` ends the game before he's in bed, and only your own `rest` makes you rest. While
-  you're still asked for moves, none is made for you.
+- A move that's refused in play is refused for a true reason.
+- A refused move, a mistyped line, `try`, `hint`, `plan`, `map` and `help` leave the duel as it was,
+  and don't roll the die that picks his way.
+- No command but `quit` ends the game before he's in bed. (The end of input counts as `quit`.)
+- Only your own `rest` makes you rest. No piece is ever placed for you, and the game doesn't pass for
+  you while you're still asked for moves. That you're asked until you rest or run out of pieces is
+  only tested.
+
+Proved, of his walk:
 - After each turn he walks one block, never through a gate, against a sign or out of an inn. That
   step is added to his route.
-- The winner is the inn where he lies down.
+- The winner is the inn where he lies down. The ending is told from that inn and his whole route.
 - Each turn takes one roll of a twelve-sided die, once its move is settled, and nothing else rolls
-  it. Each open exit is picked by the same share of the rolls.
+  it. Each open exit is picked by the same number of its faces.
 - The die's seed is made from sixteen of the system's random bytes.
-- Only one set of odds fits a map's equations, and those are what "true chance" means here. A chance
-  is rounded to within a tenth of a percent, never to 0% or 100% while there's doubt, and the two
-  inns' chances add up to 100%.
-- The map, the bar, `try`, `hint` and the report of each turn are given true chances, for the right
-  inn, streets and place. The ending is given the winner and his whole route. The proof stops where
-  those are turned into text.
-- On its turns a `computer` plays an allowed move, and no allowed move would give it a higher true
-  chance from where he stands. That compares chances as they're shown, to a tenth of a percent.
+
+Proved, of the odds:
+- A map has only one set of true chances. Each is rounded to within a tenth of a percent, never to
+  0% or 100% while there's doubt, and the two inns' chances add up to 100%.
+- The map, the bar, `try`, `hint`, `plan` and the report of each turn use true chances, for the right
+  inn, streets and place.
 - A reply that `plan` names is one that your rival may make there, and none that they may make would
-  leave you a lower chance. The chances beside it are true ones.
-- Each outlook that `plan` is given to print is the rounded average of the least chances that your
-  rival can leave you at his exits, and is never 0% or 100%. No allowed move has a better one than
-  the move that's listed first.
-- On its turns a shrewd innkeeper plays an allowed move, and no allowed move has a better outlook.
+  leave you a lower chance.
+- Each outlook in a `plan` is the rounded average, over his exits, of your chance after your rival's
+  best reply. It's never 0% or 100%. No allowed move has a better one than the move that's listed
+  first.
+
+Proved, of the computers:
+- A `computer` plays an allowed move, and no allowed move would give it a higher true chance from
+  where he stands.
+- A shrewd innkeeper plays an allowed move, and no allowed move has a better outlook.
 - However long he walks between two prompts, a `computer` never thinks about a position twice, and a
   shrewd innkeeper never plans twice for the same map and pieces. When two computers play, that's
   proved between one reported turn and the next.
@@ -123,12 +135,12 @@ Proved:
 Enforced by the compiler: only `src/dice.stet` can read the seed, the die can't be copied to look
 ahead, and no other part of the game can make a die with a seed of its own choosing.
 
-Checked on every call: the odds are exact fractions, and are put back into their equations before
-they're used. If they didn't fit, the game would stop. That the solver always passes this check is
-only tested, and so is the absence of other crashes.
+Checked on every call: the odds are worked out as exact fractions, and checked to be true chances
+before they're used. If they weren't, the game would stop. That they always pass this check is only
+tested, and so is the absence of other crashes.
 
 Only tested:
-- The equations describe his walk: the odds agree with a slow model of it, and with ten thousand
+- True chances describe his walk: they agree with a slow model of it, and with ten thousand
   simulated nights.
 - What's printed, and when. A referee in the tests follows whole nights, and reads back the maps,
   bars, chances, prompts and the final route. It checks that `hint` lists the three best moves.
@@ -136,8 +148,7 @@ Only tested:
   does.
 - A `plan` or a shrewd turn takes under two seconds (about 0.4 when it was measured), and two
   computers' turns appear as they're played.
-- Who is still asked for a move, after resting or running out of pieces.
-- What a mistake in a head start prints, which entry it quotes, and its exit code.
+- Which entry of a bad head start is quoted, the reason that's given, and the exit code.
 - The die is fair, each roll is a fresh SipHash-2-4 of a count, and nothing that's shown before he
   moves depends on it. That nobody can predict SipHash without its seed is taken on trust.
 - Without a head start, every town starts at exactly even odds.
