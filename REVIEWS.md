@@ -32,3 +32,34 @@ For the owner to decide:
   `--town 360 --bear human --head-start "sign B1 C1, sign E3 D3, sign A4 B4, sign B4 C4"`, and type
   `sign F1 F2`, `sign F2 E2`, `sign C3 D3`, `sign G3 G2`, `sign C2 D2`, `sign E5 E4`, `gate D1 D2`,
   `gate D4 D5`, `rest` and `rest`.
+
+## 2027-01-08, a second review, at 5ae6a1a
+
+No bug found.
+
+Tried, on the built program, where the review above didn't look:
+- Play through a terminal: Ctrl-D at a prompt and in mid-line, Ctrl-C, erasing, an arrow key,
+  stopping and resuming, typing ahead of a `plan`, and input that's set not to block. Also a partly
+  read file or a folder as input, a repeated `--town` or `--bear`, and a list without its quotes.
+- 1,291 maps so full that the mover still held a piece but could only pass. `hint` and `plan` listed
+  the pass alone, every reply was a pass, and `rest` finished the night.
+- The wait after `rest`, while a shrewd innkeeper plans all of its pieces, in 1,200 towns. The
+  longest took 0.54 s of processor time.
+- Whether his past turns give away the next. Over 17 million steps, his choice was even whatever his
+  last three steps had been. Of 100 nights started together, only walks of six blocks or fewer
+  repeated.
+- A search for a long maze in all 17,645 different maps, less mirror images, that can be picked at
+  random. The worst that it found averages 692,000 blocks, twice the one above. The slowest of 1,000
+  nights there walked 6 million blocks in 1.1 s. To build it, run
+  `--town 36357 --bear human --head-start "sign C3 D3, sign E3 D3, sign E2 D2, sign E4 D4"`, and type
+  `sign D1 D2`, `sign D5 D4`, `sign B4 C4`, `sign C5 C4`, `gate C1 C2`, `gate F2 G2`, `sign A3 A4`,
+  `sign F5 E5`, `rest` and `rest`.
+
+For the owner to decide:
+- **A head start can hurt the side that the first map favors.** README.md says that the first map
+  shows whom the pieces favor. Its figures are right, but hold only if nothing more is placed.
+  `--town 7 --swan computer --head-start "sign D4 C4"` starts the Swan at 56.3%, yet the Swan won 234
+  of 1,000 nights, against 658 with no head start. A beginner who types the first `hint` plays just
+  as that Swan does. Between two shrewd innkeepers the same piece does help, with 213 wins of 300
+  against 171. README.md's own two examples each helped the side that it names, between two
+  `computer` innkeepers.
