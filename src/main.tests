@@ -202,3 +202,20 @@ test "a head start of five pieces is refused" with scenarios {
     expect run_command("--town 7 --head-start '{list}'") == CommandResult { exit_code: 2, stderr }
   })
 }
+
+const needs_a_town = CommandResult {
+  exit_code: 2,
+  stderr: "sleepwalker: A head start needs --town, since streets differ from town to town.\n",
+}
+
+test "a head start without a town is refused, before any mistake in its list" with scenarios {
+  options = each(
+    "--head-start 'sign B4 C4, gate C2 D2'",
+    "--head-start 'sign F2 E2' --swan computer",
+    "--head-start 'sign D3 D4' --head-start 'sign C3 D3'",
+    "--head-start 'sign B4 C4, pass'",
+    "--head-start ',,,,'",
+    "--head-start ''",
+  )
+  with_game(() => { expect run_command(options) == needs_a_town })
+}
