@@ -26,7 +26,7 @@ spec fn map_after(bare: Layout, entries: [Text], count: Int) -> Layout {
 }
 
 // There are at most four entries, and each is a piece that play would allow after those before it.
-spec fn is_playable(bare: Layout, entries: [Text]) -> Bool {
+pub spec fn is_playable(bare: Layout, entries: [Text]) -> Bool {
   entries.size <= 4 and every index, entry in entries {
     move_of(entry) is :place(_)
       and move_of(entry).is_allowed(map_after(bare, entries, index), Stock {})

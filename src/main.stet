@@ -44,7 +44,15 @@ fn Options.head_start_entries(self) -> List<Text> {
   @head_start.flat_map(list => head_start.entries_of(list.text()))
 }
 
+// Whether a night can begin. The options alone settle that, so it never depends on luck.
+spec fn Options.are_playable(self) -> Bool {
+  seed = @town else return @head_start.is_empty()
+  head_start.is_playable(Town.generate(seed).layout, @head_start_entries())
+}
+
 fn play(options: Options) {
+  claim (Session.new called) == options.are_playable()
+
   // The night begins with the whole list on the map, and no other piece.
   claim before Session.new(game, _, _) {
     last Town.generate returned bare
