@@ -1,11 +1,7 @@
 # Notes
 
 ## Open questions
-- Should a head start be allowed to cut a corner off? The ticket's bad entries don't include one
-  that does, such as the second of `gate A1 B1, gate A1 A2`. But leaving no way to a bed breaks
-  rule 1, and leaving a way to only one inn breaks the rule in the help, that every corner keeps a
-  way to each. So both are refused like any other mistake in the list, with the sentence from play.
-  If the list also has a mistake that the ticket names, that's the one that's reported.
+None.
 
 ## Rules that must always hold
 1. No move leaves the sleepwalker anywhere he can't reach a bed.
@@ -25,14 +21,20 @@
 11. A head start costs nobody a piece or a turn: each innkeeper has two gates and three signs, the
     Swan moves first, and he's still at D3.
 12. A night never begins with only part of my list on the map, or with a piece that I didn't list.
+13. Whether my head start is accepted never depends on luck.
 
 ## Other rules
 - The Swan moves first, and he starts at D3. Before any head start, a town looks the same upside
   down, with the inns swapped.
 - A mistake in a head start ends the program with exit code 2, nothing on standard output and one
-  line on standard error. With more than four entries, counting empty ones, it says that four is the
-  most. Otherwise it quotes the first bad entry as it was typed, less the spaces around it, and says
-  what's wrong. `pass`, an empty entry and an empty list are all bad.
+  line on standard error. Without `--town`, it says that one is needed, whatever the list holds.
+  With more than four entries, counting empty ones, it says that four is the most. Otherwise it
+  quotes the first bad entry as it was typed, less the spaces around it, and says what's wrong.
+  `pass`, an empty entry and an empty list are all bad.
+- A head start that cuts a corner off from either inn is refused, but any other mistake in the list
+  is reported first.
+- A command line that can't be read, as when `--head-start` has nothing after it, is refused for
+  that before the head start is looked at.
 - If `--head-start` is given more than once, its lists count as one, so that no piece is dropped.
 - He can reach an inn while pieces are still unplayed, and that ends the duel.
 - An innkeeper who has no pieces left passes without being asked.

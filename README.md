@@ -73,11 +73,12 @@ To give one side better odds, begin the night with a few pieces already standing
 List one to four gates and signs, in any mix, as you'd type them in play and with commas between
 them. They belong to neither inn, cost nobody a piece or a turn, and stand for good. The first map
 shows them, and whom they favor: in town 7, `sign F2 E2` starts the Swan at 68.7%, and `sign B4 C4`
-does the same for the Bear. Streets differ from town to town, so name one with `--town`.
+does the same for the Bear.
 
-Each piece needs a street of its own that doesn't lead to an inn's door, and every corner has to
-keep a way to each inn. If the list has a mistake, no night begins: the program says what's wrong on
-standard error, and exits with code 2.
+A head start needs `--town`, before or after it, since streets differ from town to town. Each piece
+needs a street of its own that doesn't lead to an inn's door, and every corner has to keep a way to
+each inn. If no town is named, or the list has a mistake, no night begins: the program says what's
+wrong on standard error, and exits with code 2.
 
 ## What's proved, and what's tested
 
@@ -92,9 +93,10 @@ Proved, of the rules:
 - On every map that's played, both inns can be reached from every corner.
 - Every night begins with two gates and three signs for each innkeeper, the Swan to move and the
   sleepwalker at D3, with or without a head start.
-- A head start is accepted exactly when it has at most four entries, and each is a gate or a sign
-  that the rules allow after those before it. The night then begins with every entry's piece added
-  to the town, and no other street changed.
+- A head start is accepted exactly when a town is named, the list has at most four entries, and each
+  is a gate or a sign that the rules allow in that town after those before it. So luck has no part
+  in it. The night then begins with every entry's piece added to the town, and no other street
+  changed.
 - A move is accepted exactly when the rules above allow it. It changes one street, uses one of the
   mover's pieces and hands over the turn. A pass only hands over the turn.
 - A move that's refused in play is refused for a true reason.

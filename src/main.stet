@@ -26,6 +26,7 @@ claim before Session.new(game, _, _) {
 // computer that also counts its rival's best reply, and plays the move that `plan` lists first.
 // To give one side better odds, begin the night with one to four gates and signs already standing,
 // as in --town 7 --head-start "sign B4 C4, gate C2 D2". They cost neither inn a piece or a turn.
+// A head start needs --town, since streets differ from town to town.
 data Options {
   town: u64?,                     // the seed of the street map (it doesn't decide his turns)
   swan: Keeper = :human,          // who keeps the Swan, which moves first
@@ -61,6 +62,8 @@ fn play(options: Options) {
 
   // Nothing is printed for a list that has a mistake.
   claim before Console.print(_) { head_start.set_up returned _ }
+
+  if options.town is none and not options.head_start.is_empty() { fail head_start.Mistake.no_town }
 
   seed = options.town else u64(Random.below(short_seeds))
   game = Duel.new(head_start.set_up(Town.generate(seed), options.head_start_entries()))

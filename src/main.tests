@@ -167,6 +167,11 @@ test "head starts that are given apart count as one list" with scenarios {
       and apart.exit_code == 0
     expect run_command("{four_pieces} --head-start 'sign D1 D2'").stderr
       .contains("four is the most")
+    expect run_command("--town 7 --head-start 'gate A5 B5' --head-start 'sign B4 A4'")
+      == CommandResult {
+        exit_code: 2,
+        stderr: "sleepwalker: \"sign B4 A4\" in the head start: A street to an inn's door has to stay clear.\n",
+      }
   })
 }
 
@@ -183,6 +188,7 @@ test "a bad entry in a head start is quoted on one line, and no night begins" wi
     ("sign B4 A4", "sign B4 A4", "A street to an inn's door has to stay clear."),
     ("gate A1 B1, gate A1 A2", "gate A1 A2", "That would leave no way to a bed from A1."),
     ("gate A1 B1, gate A3 B3", "gate A3 B3", "That would leave no way to the Bear from A1."),
+    ("gate A5 B5", "gate A5 B5", "That would leave no way to the Bear from A5."),
     ("sign B4 C4, pass", "pass", not_a_piece),
     ("sign B4 C4,", "", not_a_piece),
     ("", "", not_a_piece),
@@ -218,4 +224,73 @@ test "a head start without a town is refused, before any mistake in its list" wi
     "--head-start ''",
   )
   with_game(() => { expect run_command(options) == needs_a_town })
+}
+
+test "--help says that a head start needs a town" with scenarios {
+  with_game(() => {
+    expect run_command("--help").stdout.contains("A head start needs --town")
+  })
+}
+
+test "the town can be named after the head start" with scenarios {
+  set_time_limit(120s)
+  with_game(() => {
+    usual = run_command("--town 7").stdout
+    stdout = usual.cut_text("The Swan's chance").0 + """
+      The Swan's chance from each corner, in percent, if nothing more is placed:
+            A          B          C          D          E          F          G
+      1   67.5 ----- 56.8 ----- 49.7 ----- 42.4 ----- 31.1 ----- 19.7 -----  9.9
+            |          |          |          |                     |          |
+      2   78.2       53.3 ----- 49.8 ----- 46.4 ----- 37.1 ----- 18.3 -----[BEAR]
+            |                                |          |          |          |
+      3   88.8 ----- 88.3       66.8 -----@56.3@----- 46.7       16.3 ----- 14.4
+            |          |          |          |                                |
+      4  [SWAN]----- 87.8 ----- 77.3 -<<<- 65.3 ----- 60.3 ----- 55.9       26.8
+            |          |                     |          |          |          |
+      5   92.8 ----- 85.7 ----- 76.4 ----- 67.1 ----- 59.7 ----- 51.6 ----- 39.2
+
+      Swan 56.3% [============================......................] 43.7% Bear
+
+      Swan, your move (2 gates and 3 signs left):
+      sign F2 E2                                Swan 56.3% -> 75.2%
+      sign D3 C3                                Swan 56.3% -> 73.6%
+      gate E2 F2                                Swan 56.3% -> 71.3%
+      Swan, your move (2 gates and 3 signs left):
+      sign D3 C3                                Swan 56.3% -> 73.6%, outlook 58.2%
+      sign C3 C4                                Swan 56.3% -> 66.7%, outlook 52.0%
+      sign F2 E2                                Swan 56.3% -> 75.2%, outlook 48.2%
+      Swan, your move (2 gates and 3 signs left):
+      You turn in for the night, and leave him wandering.
+
+      """
+    expect run_command("--head-start 'sign D4 C4' --town 7", input: "hint\nplan\n")
+      == CommandResult { exit_code: 0, stdout }
+  })
+}
+
+test "town 0 counts as a town that's named" with scenarios {
+  with_game(() => {
+    usual = run_command("--town 0").stdout
+    stdout = usual.cut_text("The Swan's chance").0 + """
+      The Swan's chance from each corner, in percent, if nothing more is placed:
+            A          B          C          D          E          F          G
+      1   90.1 ----- 87.9 ----- 84.1       52.0 ----- 36.5 ----- 29.5 ----- 22.6
+            |          |          |          |          |                     |
+      2   92.4       89.4 ----- 80.4 ----- 67.5       27.9 ----- 14.5 ----- 15.6
+            |          |                     |          |          |          |
+      3   94.6 -----[SWAN]----- 85.3 -----@70.3@-<<<- 32.7 -----[BEAR]-----  9.8
+            |          |          |          |                     |          |
+      4   91.4 ----- 92.3 ----- 85.6       58.0 ----- 35.1 ----- 18.9       13.8
+            |                     |          |          |          |          |
+      5   87.3 ----- 83.2 ----- 79.1 ----- 68.5       28.4 ----- 21.7 ----- 17.7
+
+      Swan 70.3% [===================================...............] 29.7% Bear
+
+      Swan, your move (2 gates and 3 signs left):
+      You turn in for the night, and leave him wandering.
+
+      """
+    expect run_command("--town 0 --head-start 'sign E3 D3'")
+      == CommandResult { exit_code: 0, stdout }
+  })
 }
