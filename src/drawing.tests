@@ -54,3 +54,9 @@ test "every chance reads back, alone and on the bar" {
     screen.expect_bar(odds_bar(chance), chance, 1000 - chance)
   }
 }
+
+test "a corner that he passed 100,000 times leaves the rest of its row in place" {
+  route = List.filled(100_000, at("C3")) + [at("B3"), at("A3")]
+  expect visits_map(sample_layout(), route).lines()[5]
+    == "3  [SWAN]-----  1x  -----100k  ->>>-   .  -----   .  -----   .  -----[BEAR]"
+}
