@@ -6,6 +6,9 @@ import ./odds { Chance, Odds, certain }
 const cell_width = 6
 const street_width = 5
 
+// What's written on a junction. Anything wider would push the rest of its row out of line.
+type Label = Text where it.size <= cell_width
+
 pub const legend = "@ sleepwalker   # gate   > < ^ v one-way signs"
 
 fn digits(chance: Chance) -> Text { "{chance / 10}.{chance % 10}" }
@@ -22,10 +25,14 @@ pub fn odds_map(map: Layout, odds: Odds, inn: Inn, walker: Junction) -> Text {
 
 // The map, with how often he passed each corner.
 pub fn visits_map(map: Layout, route: [Junction]) -> Text {
-  street_map(map, corner => {
-    visits = route.count(stop => stop == corner)
-    if visits == 0 { "   ." } else { "{visits}x".pad_start(4) }
-  })
+  street_map(map, corner => visits_label(route.count(stop => stop == corner)))
+}
+
+fn visits_label(visits: Size) -> Text {
+  // It fits, however long he walks.
+  claim result.size <= cell_width
+
+  if visits == 0 { "   ." } else { "{visits}x".pad_start(4) }
 }
 
 const stops_per_line = 25
@@ -42,8 +49,8 @@ pub fn odds_bar(swan: Chance) -> Text {
   "Swan {percent(swan).pad_start(5)} [{bar}] {percent(certain - swan)} Bear"
 }
 
-// `label` gives what to write on a corner, in up to six characters.
-fn street_map(map: Layout, label: fn(Junction) -> Text) -> Text {
+// `label` gives what to write on a corner.
+fn street_map(map: Layout, label: fn(Junction) -> Label) -> Text {
   var heading = "   "
   for column in 0..columns { heading += under_cell("{grid.column_letter(column)}") }
 
@@ -51,7 +58,12 @@ fn street_map(map: Layout, label: fn(Junction) -> Text) -> Text {
   for row in 0..rows {
     var across = "{row + 1}  ", down = "   "
     for here in row * columns..(row + 1) * columns {
-      cell = if map.inn_at(here) is some(inn) { "[{inn.title.upper_ascii()}]" } else { label(here) }
+      cell: Label = if map.inn_at(here) is some(inn) {
+        "[{inn.title.upper_ascii()}]"
+      } else {
+        label(here)
+      }
+
       across += cell.pad_end(cell_width)
       if grid.neighbor(here, :east) is some(east) { across += street_east(map, here, east) }
       if grid.neighbor(here, :south) is some(south) {
