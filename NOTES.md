@@ -22,6 +22,7 @@ None.
     Swan moves first, and he's still at D3.
 12. A night never begins with only part of my list on the map, or with a piece that I didn't list.
 13. Whether my head start is accepted never depends on luck.
+14. On every map, each junction and street stays in its column, however long he walks.
 
 ## Other rules
 - The Swan moves first, and he starts at D3. Before any head start, a town looks the same upside

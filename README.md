@@ -46,6 +46,10 @@ You have two gates and three signs. A street holds one piece, for good, and a st
 door holds none. Every corner has to keep a way to each inn. When nobody has anything more to
 place, he walks on until he finds a bed, and you're shown his whole route.
 
+A last map shows how often he passed each corner. Counts up to 99,999 are exact, as in `61x`. From
+100,000 they're whole thousands, rounded down, so `344k` means 344,000 to 344,999. From 100,000,000
+they're all `100M+`. The route and the number of blocks are always exact.
+
 ## Planning
 
 The odds after a move flatter it, since your rival moves next. Its *outlook* is your chance after

@@ -32,7 +32,9 @@ fn visits_label(visits: Size) -> Text {
   // It fits, however long he walks.
   claim result.size <= cell_width
 
-  if visits == 0 { "   ." } else { "{visits}x".pad_start(4) }
+  if visits == 0 { return "   ." }
+  if visits < 100_000 { return "{visits}x".pad_start(4) }
+  if visits < 100_000_000 { "{visits / 1000}k" } else { "100M+" }
 }
 
 const stops_per_line = 25

@@ -60,3 +60,26 @@ test "a corner that he passed 100,000 times leaves the rest of its row in place"
   expect visits_map(sample_layout(), route).lines()[5]
     == "3  [SWAN]-----  1x  -----100k  ->>>-   .  -----   .  -----   .  -----[BEAR]"
 }
+
+test "a count is shown exactly, then in whole thousands, and then as 100M+" {
+  (visits, shown) = each(
+    (99_999, "99999x"),
+    (100_000, "100k"),
+    (100_999, "100k"),
+    (1_234_567, "1234k"),
+    (99_999_999, "99999k"),
+    (100_000_000, "100M+"),
+  )
+  expect visits_label(visits) == shown
+}
+
+test "any last map reads back as its streets and its counts, however large they are" (
+  seed: u64,
+  attempts: [Attempt; 10],
+  draws: [(u32, u8); grid.junction_count],
+) {
+  map = town_with_pieces(seed, attempts).layout
+  visits = draws.map(((bits, shift)) => Int(bits >> (shift % 32)))  // They have up to ten digits.
+  lines = street_map(map, corner => visits_label(visits[corner])).lines().map(line => "{line}")
+  screen.expect_visits_map(lines, map, visits)
+}

@@ -276,13 +276,8 @@ fn Referee.expect_ending(edit self, winner: Inn) {
   expect stops == @route.map(stop => name(stop))
 
   expect @next_line() == "How often he passed each corner:"
-  printed = screen.read_map(@next_lines(screen.map_height))
-  expect printed.layout == @game.town.layout
-  for junction, label in printed.labels {
-    if printed.layout.inn_at(junction) is not none { continue }
-    visits = @route.count(stop => stop == junction)
-    expect label == if visits == 0 { "." } else { "{visits}x" }
-  }
+  visits = List.filled_by(grid.junction_count, corner => Int(@route.count(stop => stop == corner)))
+  screen.expect_visits_map(@next_lines(screen.map_height), @game.town.layout, visits)
 
   blocks = (@route.size - 1).with_noun("block")
   expect @next_line()

@@ -73,6 +73,21 @@ pub fn expect_odds_map(lines: [Text], town: Town, inn: Inn, walker: Junction) {
   }
 }
 
+// The lines show this map's streets, and how often he passed each corner.
+pub fn expect_visits_map(lines: [Text], map: Layout, visits: [Int]) {
+  printed = read_map(lines)
+  expect printed.layout == map
+  for junction, label in printed.labels {
+    if map.inn_at(junction) is not none { continue }
+    count = "{visits[junction]}"
+    expect label == match count.size {
+      1..=5 => if count == "0" { "." } else { "{count}x" }
+      6..=8 => "{count[..count.size - 3]}k"
+      else => "100M+"
+    }
+  }
+}
+
 // The bar gives each inn its chance, and is filled to the nearest fiftieth.
 pub fn expect_bar(line: Str, swan: Int, bear: Int) {
   ["Swan", left, bar, right, "Bear"] = line.words().list() else panic("{line} isn't a bar")
