@@ -17,10 +17,20 @@ pub fn percent(chance: Chance) -> Text { "{digits(chance)}%" }
 
 // The map, with the chance of ending at `inn` written on each corner.
 pub fn odds_map(map: Layout, odds: Odds, inn: Inn, walker: Junction) -> Text {
-  street_map(map, corner => {
-    chance = digits(odds.chance(inn, corner)).pad_start(4)
-    if corner == walker { "@{chance}@" } else { " {chance} " }
-  })
+  proved require every corner: Junction {
+    if map.inn_at(corner) is none { odds.chance(inn, corner) < certain }
+  }
+
+  street_map(map, corner => chance_label(odds.chance(inn, corner), corner == walker))
+}
+
+fn chance_label(chance: Chance, has_walker: Bool) -> Text {
+  proved require chance < certain  // "100.0" would be too wide.
+
+  claim result.size <= cell_width
+
+  shown = digits(chance).pad_start(4)
+  if has_walker { "@{shown}@" } else { " {shown} " }
 }
 
 // The map, with how often he passed each corner.

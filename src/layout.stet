@@ -17,6 +17,7 @@ pub fn Inn.rival(self) -> Inn {
 pub type Street = missing | open | gated | one_way(Junction)
 
 pub data Layout { swan: Junction, bear: Junction, streets: [Street; block_count] }
+  where swan != bear
 
 pub fn Layout.address(self, inn: Inn) -> Junction {
   match inn {

@@ -108,3 +108,40 @@ pub spec fn is_possible_chance(chance: Int, map: Layout, inn: Inn, from: Junctio
 pub proof fn chances_add_up(odds: Odds, from: Junction) {
   claim odds.chance(:swan, from) + odds.chance(:bear, from) == certain
 }
+
+// No corner of a town shows 100%, since it has a way to the rival's inn.
+pub proof fn no_corner_is_certain(town: Town, odds: Odds, inn: Inn) {
+  require odds.fit(town.layout)
+
+  claim every corner: Junction {
+    if town.layout.inn_at(corner) is none { odds.chance(inn, corner) < certain }
+  } by {
+    a_walk_leaves_doubt(town.layout, odds, inn, corner, junction_count)
+  }
+}
+
+proof fn a_walk_leaves_doubt(map: Layout, odds: Odds, inn: Inn, from: Junction, blocks: Int) {
+  require odds.fit(map), map.has_walk(from, map.address(inn.rival()), blocks)
+  decreases blocks
+
+  claim odds.nights_at(inn, from) < odds.nights
+
+  goal = map.address(inn.rival())
+  if from == goal { return }
+  prove every next: Junction {
+    if map.may_walk(from, next) and map.has_walk(next, goal, blocks - 1) {
+      odds.nights_at(inn, from) < odds.nights
+    }
+  } by {
+    a_walk_leaves_doubt(map, odds, inn, next, blocks - 1)
+    a_step_leaves_doubt(map, odds, inn, from, next)
+  }
+}
+
+proof fn a_step_leaves_doubt(map: Layout, odds: Odds, inn: Inn, from: Junction, next: Junction) {
+  require odds.fit(map), map.may_walk(from, next), odds.nights_at(inn, next) < odds.nights
+
+  claim odds.nights_at(inn, from) < odds.nights
+
+  prove map.exits(from).sum(to => odds.to_swan[to] - odds.to_swan[from]) == 0
+}

@@ -6,7 +6,7 @@ import ./drawing
 import ./duel { Duel, Move }
 import ./grid { Junction }
 import ./layout { Inn }
-import ./odds { Chance, Odds, true_chance }
+import ./odds { Chance, Odds, no_corner_is_certain, true_chance }
 import ./planner { Board, Forecast, Plan, Prospect, Reply }
 import ./story
 import ./town { Town }
@@ -369,6 +369,7 @@ fn Session.show_town(edit self, town: Town) {
 
   odds = Odds.of(town)
   viewer = @viewer()
+  proof no_corner_is_certain(town, odds, viewer)
   @say("\nThe {viewer.title}'s chance from each corner, in percent, if nothing more is placed:")
   @say(drawing.odds_map(town.layout, odds, viewer, @game.walker))
   @say("\n{drawing.odds_bar(odds.chance(:swan, @game.walker))}\n")
