@@ -17,7 +17,7 @@ for town in 8127 16589; do
   tail -n 1 out | grep -q ' wins!$'
 done
 
-# With a head start, the worst maze that a search found takes him 147,000 blocks on average.
+# With a head start, this maze takes him 147,000 blocks on average. longest_maze.sh has a worse one.
 within_two_seconds --town 30 --bear human \
   --head-start 'sign D1 D2, sign D2 D3, sign E2 E3, sign A3 A4' <<'MOVES'
 sign C3 D3
