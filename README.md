@@ -70,19 +70,37 @@ that does: it always plays the move that `plan` would list first in its place.
 
 ## A head start
 
-To give one side better odds, begin the night with a few pieces already standing:
+To give one side better odds, begin the night with a few pieces already standing. These help the
+Bear:
 
     tmp/main --town 7 --head-start "sign B4 C4, gate C2 D2"
 
 List one to four gates and signs, in any mix, as you'd type them in play and with commas between
-them. They belong to neither inn, cost nobody a piece or a turn, and stand for good. The first map
-shows them, and whom they favor: in town 7, `sign F2 E2` starts the Swan at 68.7%, and `sign B4 C4`
-does the same for the Bear.
+them. They belong to neither inn, cost nobody a piece or a turn, and stand for good.
 
 A head start needs `--town`, before or after it, since streets differ from town to town. Each piece
 needs a street of its own that doesn't lead to an inn's door, and every corner has to keep a way to
 each inn. If no town is named, or the list has a mistake, no night begins: the program says what's
 wrong on standard error, and exits with code 2.
+
+The first map shows the pieces, but its figures hold only if nothing more is placed. Both innkeepers
+still have all of their own to place, so **a piece can hurt the side that it seems to favor.** In
+town 7, `sign D4 C4` starts the Swan at 56.3%. Yet between two `computer` innkeepers the Swan won 24%
+of 3,000 nights with it, against 68% with no head start. Here's how each example turned out in that
+town, between those two:
+
+| Head start | The Swan on the first map | The Swan won | It helps |
+|-|-|-|-|
+| none | 50.0% | 68% | |
+| `sign F2 E2` | 68.7% | 79% | the Swan |
+| `sign B4 C4` | 31.3% | 23% | the Bear |
+| `sign B4 C4, gate C2 D2` | 29.1% | 4% | the Bear |
+| `sign D4 C4` | 56.3% | 24% | the Bear |
+
+So before you settle on a head start, watch two computers play it several times, and then without
+it. Other innkeepers, such as shrewd ones, may fare differently.
+
+    tmp/main --town 7 --swan computer --head-start "sign D4 C4"
 
 ## What's proved, and what's tested
 
@@ -158,5 +176,6 @@ Only tested:
 - The die is fair, each roll is a fresh SipHash-2-4 of a count, and nothing that's shown before he
   moves depends on it. That nobody can predict SipHash without its seed is taken on trust.
 - Without a head start, every town starts at exactly even odds.
+- The table of head starts. `slow/advice.sh` plays each row 2,000 times, and is run by hand.
 - Which move comes first among equals: for either kind of computer, in a list, and as a reply.
 - Reading commands and options.
