@@ -106,6 +106,7 @@ it. Other innkeepers, such as shrewd ones, may fare differently.
 
 The proofs begin once a command or an option has been read, and stop where an answer is turned into
 text. Reading and printing are only tested, and that includes splitting a head start at its commas.
+The one exception is the width of a map's figures.
 
 A *corner* is a junction without an inn. A *true chance* is 100% or 0% at an inn, and at a corner
 it's the average of those at its open exits. Wherever chances are compared or go into an outlook,
@@ -156,6 +157,10 @@ Proved, of the computers:
   shrewd innkeeper never plans twice for the same map and pieces. When two computers play, that's
   proved between one reported turn and the next.
 
+Proved, of the maps:
+- Every chance and every count fits the six characters that a junction has, however long he walks.
+  That the rows are then put together in straight columns is only tested.
+
 Enforced by the compiler: only `src/dice.stet` can read the seed, the die can't be copied to look
 ahead, and no other part of the game can make a die with a seed of its own choosing.
 
@@ -172,7 +177,11 @@ Only tested:
   does.
 - A `plan` or a shrewd turn takes under two seconds (about 0.4 when it was measured), and two
   computers' turns appear as they're played.
-- Which entry of a bad head start is quoted, the reason that's given, and the exit code.
+- The longest maze yet found, which averages 692,000 blocks, ends within two seconds. The wait grows
+  with his walk: the slowest of 1,000 nights there took 0.8 seconds, for 7 million blocks.
+- The counts on the last map agree with his route, and are shortened as described above.
+- Which entry of a bad head start is quoted, the reason that's given, and the exit code. A missing
+  `--town` is reported first.
 - The die is fair, each roll is a fresh SipHash-2-4 of a count, and nothing that's shown before he
   moves depends on it. That nobody can predict SipHash without its seed is taken on trust.
 - Without a head start, every town starts at exactly even odds.
