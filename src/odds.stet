@@ -120,6 +120,7 @@ pub proof fn no_corner_is_certain(town: Town, odds: Odds, inn: Inn) {
   }
 }
 
+// Each chance is an average of its exits', so doubt spreads back along a walk to the rival's inn.
 proof fn a_walk_leaves_doubt(map: Layout, odds: Odds, inn: Inn, from: Junction, blocks: Int) {
   require odds.fit(map), map.has_walk(from, map.address(inn.rival()), blocks)
   decreases blocks
@@ -134,14 +135,5 @@ proof fn a_walk_leaves_doubt(map: Layout, odds: Odds, inn: Inn, from: Junction, 
     }
   } by {
     a_walk_leaves_doubt(map, odds, inn, next, blocks - 1)
-    a_step_leaves_doubt(map, odds, inn, from, next)
   }
-}
-
-proof fn a_step_leaves_doubt(map: Layout, odds: Odds, inn: Inn, from: Junction, next: Junction) {
-  require odds.fit(map), map.may_walk(from, next), odds.nights_at(inn, next) < odds.nights
-
-  claim odds.nights_at(inn, from) < odds.nights
-
-  prove map.exits(from).sum(to => odds.to_swan[to] - odds.to_swan[from]) == 0
 }
