@@ -85,9 +85,9 @@ wrong on standard error, and exits with code 2.
 
 The first map shows the pieces, but its figures hold only if nothing more is placed. Both innkeepers
 still have all of their own to place, so **a piece can hurt the side that it seems to favor.** In
-town 7, `sign D4 C4` starts the Swan at 56.3%. Yet between two `computer` innkeepers the Swan won 24%
-of 3,000 nights with it, against 68% with no head start. Here's how each example turned out in that
-town, between those two:
+town 7, `sign D4 C4` starts the Swan at 56.3%. Yet between two `computer` innkeepers the Swan won
+24% of 3,000 nights with it, against 68% with no head start. Here's how each example turned out in
+that town, between those two:
 
 | Head start | The Swan on the first map | The Swan won | It helps |
 |-|-|-|-|
