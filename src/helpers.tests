@@ -1,7 +1,9 @@
-// Ways to set up maps and moves by the names of their junctions.
+// What the tests share: maps and moves by the names of their junctions, and nights on fixed dice.
+import ./dice { Dice }
 import ./duel { Duel, Move, Piece, Placement }
 import ./grid { Junction, block_count }
 import ./layout { Layout, Street }
+import ./session { Keepers, Session }
 import ./town { Town }
 
 pub fn at(name: Str) -> Junction { grid.parse(name) else panic("no junction is called {name}") }
@@ -47,4 +49,23 @@ pub fn town_with_pieces(seed: u64, attempts: [Attempt]) -> Town {
   }
 
   town
+}
+
+pub const two_people = Keepers { swan: :human, bear: :human }
+pub const against_computer = Keepers { swan: :human, bear: :computer }
+
+// A night on dice that repeat, with its opening left unread.
+pub fn start_night(
+  game: Duel,
+  keepers: Keepers = two_people,
+  secret: [u8; 16] = [0; 16],
+) -> Session {
+  Session.new(game, Dice.new(secret), keepers)
+}
+
+// Types a line, and returns what's printed for it alone.
+pub fn reply(edit night: Session, line: Str) -> Text {
+  _ = night.take_output()
+  night.respond(line)
+  night.take_output().join("\n")
 }

@@ -1,12 +1,10 @@
 // Whole nights, with a referee who checks every line that's printed.
 import ./duel { Move }
 import ./head_start
-import ./helpers { Attempt, gate, open_duel, sign }
+import ./helpers { Attempt, gate, open_duel, sign, two_people }
 import ./referee { Referee }
 import ./session { Keeper, Keepers }
 import ./town { Town }
-
-const two_people = Keepers { swan: :human, bear: :human }
 
 type Action = play(Attempt) | preview(Attempt) | plan(Attempt) | map
 

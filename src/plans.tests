@@ -1,11 +1,9 @@
 // What `plan` prints, word for word, in the cases that the owner gave.
 import ./dice { Dice }
 import ./duel { Duel }
-import ./helpers { at, lay, uniform_layout }
-import ./session { Keepers, Session }
+import ./helpers { at, lay, reply, start_night, two_people, uniform_layout }
+import ./session { Session }
 import ./town { Town }
-
-const two_people = Keepers { swan: :human, bear: :human }
 
 // Two people type a line each in turn, on the first dice that take him along this route.
 fn night_after(town: u64, lines: [Text], route: Str) -> Session {
@@ -18,7 +16,7 @@ fn night_after(town: u64, lines: [Text], route: Str) -> Session {
     }
 
     if not is_on_route { continue }
-    var night = Session.new(start, Dice.new([u8(secret); 16]), two_people)
+    var night = start_night(start, two_people, [u8(secret); 16])
     for line in lines { night.respond(line) }
     return night
   }
@@ -28,9 +26,7 @@ fn night_after(town: u64, lines: [Text], route: Str) -> Session {
 
 // What's printed for a line, up to the prompt that has to follow it.
 fn answer(take night: Session, line: Str) -> Text {
-  _ = night.take_output()
-  night.respond(line)
-  output = night.take_output().join("\n")
+  output = reply(edit night, line)
   (said, some(prompt)) = output.cut_last('\n') else panic("there's no prompt")
   expect prompt.ends_with(", your move (2 gates and 3 signs left):")
   said
@@ -72,7 +68,7 @@ test "a plan lists all the moves if there are fewer than three" {
   var map = uniform_layout(:missing)
   lay(edit map, "A3 A2 A1 B1 C1 D1 E1 F1 G1 G2 F2 E2 D2 C2 B2 B3 C3 D3 E3 F3", :open)
   lay(edit map, "F3 F4 E4 D4 C4 B4 A4 A5 B5 C5 D5 E5 F5 G5 G4 G3", :open)
-  night = Session.new(Duel.new(Town.of(map)), Dice.new([0; 16]), two_people)
+  night = start_night(Duel.new(Town.of(map)))
   listed = answer(night, "plan")
   expect listed.starts_with("pass ") and listed.lines().size == 1
 }

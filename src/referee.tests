@@ -5,7 +5,7 @@ import ./computer
 import ./dice { Dice }
 import ./duel { Duel, Move, Piece }
 import ./grid { Junction, name }
-import ./helpers { Attempt }
+import ./helpers { Attempt, start_night }
 import ./layout { Inn, Layout }
 import ./model
 import ./odds { Odds }
@@ -29,7 +29,7 @@ pub type Referee {
 
 pub fn Referee.new(town: Town, secret: [u8; 16], keepers: Keepers) -> Referee {
   game = Duel.new(town)
-  night = Session.new(game, Dice.new(secret), keepers)
+  night = start_night(game, keepers, secret)
   var referee = Referee { night, keepers, game, dice: Dice.new(secret), route: [grid.center] }
   referee.listen()
   if keepers.swan is not :human { referee.expect_odds(town) }

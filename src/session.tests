@@ -1,32 +1,20 @@
-import ./helpers { open_duel }
+import ./helpers { against_computer, open_duel, reply, start_night, two_people }
 
-const two_people = Keepers { swan: :human, bear: :human }
-const against_computer = Keepers { swan: :human, bear: :computer }
-
-// A night on the full grid, with its opening already read.
-fn open_night(keepers: Keepers) -> Session {
-  var night = Session.new(open_duel(), Dice.new([0; 16]), keepers)
-  _ = night.take_output()
-  night
-}
-
-fn Session.reply(edit self, line: Str) -> Text {
-  @respond(line)
-  @take_output().join("\n")
-}
+// A line that shifts a chance pads its sentence to this width, so that the figures line up.
+const sentence_width = 42
 
 test "two people take turns, and each sees the map from their own side" {
-  var night = open_night(two_people)
-  reply = night.reply("gate a1 b1")
-  expect reply.starts_with("The Swan puts a gate between A1 and B1.")
-  expect reply.contains("The Bear's chance from each corner")
-  expect reply.ends_with("Bear, your move (2 gates and 3 signs left):")
-  expect night.reply("pass").ends_with("Swan, your move (1 gate and 3 signs left):")
+  var night = start_night(open_duel())
+  said = reply(edit night, "gate a1 b1")
+  expect said.starts_with("The Swan puts a gate between A1 and B1.")
+  expect said.contains("The Bear's chance from each corner")
+  expect said.ends_with("Bear, your move (2 gates and 3 signs left):")
+  expect reply(edit night, "pass").ends_with("Swan, your move (1 gate and 3 signs left):")
   expect night.route.size == 3
 }
 
 test "the computer answers at once with its best move" {
-  var night = open_night(against_computer), by_hand = open_night(two_people)
+  var night = start_night(open_duel(), against_computer), by_hand = start_night(open_duel())
   night.respond("pass")
   by_hand.respond("pass")
   by_hand.respond(commands.spell(computer.choose(by_hand.game)))
@@ -37,20 +25,19 @@ test "a shrewd innkeeper answers with the move that a plan lists first in its pl
   set_time_limit(120s)
   line = each("pass", "rest")
   start = Duel.new(Town.generate(4))
-  var by_hand = Session.new(start, Dice.new([0; 16]), two_people)
+  var by_hand = start_night(start)
   by_hand.respond(line)
-  _ = by_hand.take_output()
-  :play(listed) = commands.parse(by_hand.reply("plan")[..42]) else panic("a plan lists moves")
+  plan = reply(edit by_hand, "plan")
+  :play(listed) = commands.parse(plan[..sentence_width]) else panic("a plan lists moves")
 
-  var night = Session.new(start, Dice.new([0; 16]), Keepers { swan: :human, bear: :shrewd })
-  played = night.reply(line).lines().filter(said => said.starts_with("The Bear "))
+  var night = start_night(start, Keepers { swan: :human, bear: :shrewd })
+  played = reply(edit night, line).lines().filter(said => said.starts_with("The Bear "))
   expect played[0].starts_with(story.move_made(:bear, listed))
 }
 
 test "a refused move is explained, and the same player is asked again" {
-  var night = open_night(two_people)
+  var night = start_night(open_duel())
   night.respond("gate a1 b1")
-  _ = night.take_output()
   (line, reason) = each(
     ("gate a1 c1", "No street joins those two. Name the ends of a single block."),
     ("sign b1 a1", "That street already has a gate or a sign."),
@@ -59,7 +46,7 @@ test "a refused move is explained, and the same player is asked again" {
     ("gate a2 b2", "That would leave no way to the Bear from A1."),
     ("gate a1 a9", "Junctions run from A1 to G5."),
   )
-  expect night.reply(each("", "try ", "plan ") + line)
+  expect reply(edit night, each("", "try ", "plan ") + line)
     == "{reason}\nBear, your move (2 gates and 3 signs left):"
 }
 
@@ -69,45 +56,42 @@ test "a player is told which kind of piece has run out" {
     ("sign a5 b5,sign c5 d5,sign e5 f5,sign e1 f1", "You have no signs left."),
   )
   (allowed, some(one_too_many)) = placed.cut_last(',') else panic("there are several moves")
-  var night = open_night(two_people)
+  var night = start_night(open_duel())
   for line in allowed.split(',') {
     night.respond(line)
     night.respond("pass")
   }
 
-  _ = night.take_output()
-  expect night.reply(one_too_many).lines()[0] == reason
+  expect reply(edit night, one_too_many).lines()[0] == reason
 }
 
 test "a hint, a try and the move itself all show the same odds" (seed: u64, is_bears_turn: Bool) {
-  var night = Session.new(Duel.new(Town.generate(seed)), Dice.new([0; 16]), two_people)
+  var night = start_night(Duel.new(Town.generate(seed)))
   if is_bears_turn { night.respond("pass") }
-  _ = night.take_output()
 
-  hints = night.reply("hint").lines().map(line => "{line}")
+  hints = reply(edit night, "hint").lines().map(line => "{line}")
   expect hints.size == 4 and hints[0].starts_with(commands.spell(computer.choose(night.game)))
   for hint in hints[..3] {
-    (move, shift) = (hint[..42].trim(), hint[42..])
-    preview = night.reply("try {move}")
+    (move, shift) = (hint[..sentence_width].trim(), hint[sentence_width..])
+    preview = reply(edit night, "try {move}")
     expect preview.lines().has(hint)
     expect preview.contains("@{shift.cut_last(' ').1?.trim_suffix("%") else ""}@")
 
-    var played = Session.new(night.game, Dice.new([0; 16]), two_people)
-    _ = played.take_output()
-    expect played.reply(move).lines()[0].ends_with(shift)
+    var played = start_night(night.game)
+    expect reply(edit played, move).lines()[0].ends_with(shift)
   }
 }
 
 test "an innkeeper who rests isn't asked again, and the rival plays on" {
-  var night = open_night(two_people)
-  expect night.reply("rest").ends_with("Bear, your move (2 gates and 3 signs left):")
-  expect night.reply("gate a1 b1").ends_with("Bear, your move (1 gate and 3 signs left):")
-  expect night.reply("rest").ends_with(" wins!") and night.game.stock(:swan) == duel.Stock {}
+  var night = start_night(open_duel())
+  expect reply(edit night, "rest").ends_with("Bear, your move (2 gates and 3 signs left):")
+  expect reply(edit night, "gate a1 b1").ends_with("Bear, your move (1 gate and 3 signs left):")
+  expect reply(edit night, "rest").ends_with(" wins!") and night.game.stock(:swan) == duel.Stock {}
 }
 
 test "blocks that he walked in silence are told before the next piece is placed" {
-  var night = open_night(against_computer)
-  lines = night.reply("rest").lines().map(line => "{line}")
+  var night = start_night(open_duel(), against_computer)
+  lines = reply(edit night, "rest").lines().map(line => "{line}")
   expect lines[1] == "He wanders on for 1 block, to {grid.name(night.route[1])}."
   expect lines[2].starts_with("The Bear makes")
 }
@@ -126,8 +110,8 @@ table Aside   | line: Str {
 }
 
 test "nothing that's said between moves changes the night" (asides: [Aside; 4], secret: [u8; 16]) {
-  var quiet = Session.new(open_duel(), Dice.new(secret), two_people)
-  var chatty = Session.new(open_duel(), Dice.new(secret), two_people)
+  var quiet = start_night(open_duel(), two_people, secret)
+  var chatty = start_night(open_duel(), two_people, secret)
   for line in ["sign c3 d3", "pass", "gate b2 c2", "pass", "pass"] {
     if quiet.is_over() { break }
     for aside in asides { chatty.respond(aside.line) }
@@ -141,32 +125,35 @@ test "until he moves, nothing that's shown depends on the dice" (
   asides: [Aside; 4],
   secrets: ([u8; 16], [u8; 16]),
 ) {
-  var one = Session.new(open_duel(), Dice.new(secrets.0), against_computer)
-  var other = Session.new(open_duel(), Dice.new(secrets.1), against_computer)
-  for aside in asides { expect one.reply(aside.line) == other.reply(aside.line) }
+  var one = start_night(open_duel(), against_computer, secrets.0)
+  var other = start_night(open_duel(), against_computer, secrets.1)
+  expect one.take_output() == other.take_output()
+  for aside in asides {
+    expect reply(edit one, aside.line) == reply(edit other, aside.line)
+  }
 }
 
 test "a plan neither shows the dice nor uses them" {
   set_time_limit(120s)
-  var nights = [0, 1].map(secret => {
-    Session.new(open_duel(), Dice.new([u8(secret); 16]), two_people)
-  })
-
-  expect nights[0].reply("plan") == nights[1].reply("plan")
-  var quiet = open_night(two_people)
-  for _ in 0..3 { expect nights[0].reply("pass") == quiet.reply("pass") }
+  var nights = [0, 1].map(secret => start_night(open_duel(), two_people, [u8(secret); 16]))
+  expect nights[0].take_output() == nights[1].take_output()
+  expect reply(edit nights[0], "plan") == reply(edit nights[1], "plan")
+  var quiet = start_night(open_duel())
+  for _ in 0..3 {
+    expect reply(edit nights[0], "pass") == reply(edit quiet, "pass")
+  }
 }
 
 test "any line at all gets an answer" (line: Text) {
-  var night = open_night(two_people)
-  expect night.reply(line).ends_with("left):") or night.is_over()
+  var night = start_night(open_duel())
+  expect reply(edit night, line).ends_with("left):") or night.is_over()
 }
 
 test "the printed route is every block that he walked, from the center to his bed" (
   seed: u64,
   secret: [u8; 16],
 ) {
-  var night = Session.new(Duel.new(Town.generate(seed)), Dice.new(secret), two_people)
+  var night = start_night(Duel.new(Town.generate(seed)), two_people, secret)
   var replay = copy night.game, rolls = Dice.new(secret), walked: List<Text> = ["D3"]
   while replay.winner() is none {
     replay.play(:pass, rolls.roll())
@@ -186,7 +173,7 @@ test "the printed route is every block that he walked, from the center to his be
 test "a night plays to its end, whoever keeps the inns" {
   set_time_limit(120s)
   keepers = Keepers { swan: each(Keeper.all), bear: each(Keeper.all) }
-  var night = Session.new(Duel.new(Town.generate(3)), Dice.new([3; 16]), keepers)
+  var night = start_night(Duel.new(Town.generate(3)), keepers, [3; 16])
   while not night.is_over() {
     if night.is_watched() {
       night.play_on()
@@ -204,7 +191,7 @@ test "a night plays to its end, whoever keeps the inns" {
 // If each of these turns rated every move, the test would run past its time limit.
 test "a long night doesn't stall while the computer holds pieces that it has no use for" {
   watched = Keepers { swan: :computer, bear: :computer }
-  var night = Session.new(Duel.new(Town.generate(8127)), Dice.new([15; 16]), watched)
+  var night = start_night(Duel.new(Town.generate(8127)), watched, [15; 16])
   while not night.is_over() { night.play_on() }
   expect night.route.size == 9969 and night.game.winner() == :swan
   expect Inn.all.all(inn => night.game.stock(inn).gates == 1)
@@ -214,14 +201,14 @@ test "a long night doesn't stall while the computer holds pieces that it has no 
 test "a long night doesn't stall while a shrewd innkeeper holds a piece" {
   set_time_limit(120s)
   watched = Keepers { swan: :shrewd, bear: :computer }
-  var night = Session.new(Duel.new(Town.generate(8127)), Dice.new([15; 16]), watched)
+  var night = start_night(Duel.new(Town.generate(8127)), watched, [15; 16])
   while not night.is_over() { night.play_on() }
   expect night.route.size == 9969 and night.game.stock(:swan).gates == 1
 }
 
 test "help gives the commands, the limits on pieces and the map's legend" {
-  var night = open_night(two_people)
-  help = night.reply("help")
+  var night = start_night(open_duel())
+  help = reply(edit night, "help")
   expect help.contains(
     each("try gate C2 D2", "plan gate C2 D2", "a way to each inn", "@ sleepwalker")
   )
