@@ -1,4 +1,4 @@
-import ./helpers { at, gate, open_duel, sign }
+import ./helpers { Attempt, at, gate, open_duel, sign }
 import ./odds
 
 test "a turn places a piece, moves him a block and passes to the rival" {
@@ -30,18 +30,16 @@ test "each kind of bad move is refused" {
   expect game.play(gate("D1", "E1"), 0) fails Refusal.none_left(:gate)
 }
 
-data Attempt { piece: Piece, from: Junction, direction: grid.Direction, roll: Roll }
-
 test "whatever is tried, the pieces add up and he gets to a bed" (
   seed: u64,
-  attempts: [Attempt; 30],
+  turns: [(Attempt, Roll); 30],
   secret: [u8; 16],
 ) {
   var game = Duel.new(Town.generate(seed)), rolls = dice.Dice.new(secret)
-  for Attempt { piece, from, direction, roll } in attempts {
-    to = grid.neighbor(from, direction) else continue
-    if game.winner() is none {
-      game.play(:place(Placement { piece, from, to }), roll) catch _ {}
+  for (attempt, roll) in turns {
+    move = attempt.move()
+    if move is :place(_) and game.winner() is none {
+      game.play(move, roll) catch _ {}
     }
   }
 

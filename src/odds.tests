@@ -1,5 +1,5 @@
 import ./grid { center }
-import ./helpers { at, lay, uniform_layout }
+import ./helpers { Attempt, at, lay, uniform_layout }
 
 // A slow model, which knows nothing of equations: it follows where he may be, block after block,
 // until he's almost surely in bed. Returns the chance that the bed is at this inn.
@@ -20,19 +20,18 @@ fn follow_walk(map: Layout, start: Junction, inn: Inn) -> F64 {
   here[map.address(inn)]
 }
 
-data Change { from: Junction, direction: grid.Direction, is_gate: Bool }
-
 test "the odds match a slow model, after any gates and signs" (
   seed: u64,
-  changes: [Change; 10],
+  attempts: [Attempt; 10],
   start: Junction,
   inn: Inn,
 ) {
+  // These pieces skip the duel's rules, so that they also land at an inn's door or replace a sign.
   var town = Town.generate(seed)
-  for change in changes {
-    to = town.layout.exit(change.from, change.direction) else continue
-    street: layout.Street = if change.is_gate { :gated } else { :one_way(to) }
-    town = Town.of(town.layout.with_street(change.from, to, street)) catch _ { continue }
+  for Attempt { piece, from, direction } in attempts {
+    to = town.layout.exit(from, direction) else continue
+    street: layout.Street = if piece is :gate { :gated } else { :one_way(to) }
+    town = Town.of(town.layout.with_street(from, to, street)) catch _ { continue }
   }
 
   odds = Odds.of(town)
