@@ -6,6 +6,24 @@ import ./screen
 
 pub fn with_game(scene: fn()) { scenarios.run(main, autostart: false, scene) }
 
+pub const help_text = """
+  gate C2 D2       close the street between C2 and D2
+  sign C2 D2       make that street one-way, from C2 to D2
+  pass             place nothing this turn
+  rest             pass for the rest of the night
+  try gate C2 D2   see the odds after a gate or a sign, without placing it
+  hint             list the strongest moves, as the computer rates them
+  plan             list the strongest moves once your rival's reply is counted
+  plan gate C2 D2  see your rival's best replies to a gate, a sign or a pass
+  map              show the map again (so does an empty line)
+  help             show this list
+  quit             leave the game
+
+  A street holds one piece, for good, and a street to an inn's door holds none.
+  Every corner has to keep a way to each inn.
+  On the map:   @ sleepwalker   # gate   > < ^ v one-way signs
+  """
+
 // All that's printed before the first map.
 pub fn opening(town: u64) -> Text {
   """
@@ -15,21 +33,7 @@ pub fn opening(town: u64) -> Text {
     a bed for him. Take turns to place a gate or a one-way sign. After each turn he
     wanders a block, picking evenly among the open exits, until he comes to an inn.
 
-    gate C2 D2       close the street between C2 and D2
-    sign C2 D2       make that street one-way, from C2 to D2
-    pass             place nothing this turn
-    rest             pass for the rest of the night
-    try gate C2 D2   see the odds after a gate or a sign, without placing it
-    hint             list the strongest moves, as the computer rates them
-    plan             list the strongest moves once your rival's reply is counted
-    plan gate C2 D2  see your rival's best replies to a gate, a sign or a pass
-    map              show the map again (so does an empty line)
-    help             show this list
-    quit             leave the game
-
-    A street holds one piece, for good, and a street to an inn's door holds none.
-    Every corner has to keep a way to each inn.
-    On the map:   @ sleepwalker   # gate   > < ^ v one-way signs
+    {help_text}
 
 
     """
@@ -112,6 +116,14 @@ test "a bad option is refused" with scenarios {
   with_game(() => {
     result = run_command(each("--town -1", "--town 18446744073709551616", "--bear cat", "extra"))
     expect result.exit_code == 2 and result.stdout == ""
+  })
+}
+
+test "a keeper that doesn't exist is refused, with the names of those that do" with scenarios {
+  with_game(() => {
+    result = run_command("--town 7 --bear cat")
+    expect result.exit_code == 2 and result.stdout == ""
+    expect Keeper.all.all(keeper => result.stderr.contains(keeper.name))
   })
 }
 
