@@ -1,4 +1,7 @@
 // One night's play, as a conversation: a line comes in, and lines go out. It uses no ports.
+// This file takes commands and runs the turns. Its parts word the advice and the reports.
+part advice, reports
+
 import ./commands
 import ./computer
 import ./dice { Dice }
@@ -129,122 +132,6 @@ pub fn Session.respond(edit self, line: Str) {
   }
 }
 
-fn Session.preview(edit self, move: Move) {
-  spec game = old @game
-  claim before Session.show_town(_, town) { town.layout == game.map_after(move) }
-
-  @show_town(@game.town_after(move))
-  @say(@rating(move, computer.chance_after(@game, move)))
-  @answer("That was only a try. Nothing has been placed.")
-}
-
-// How many moves a hint or a plan lists.
-const listed_moves = 3
-
-fn Session.hint(edit self) {
-  distinct = computer.ranked_moves(@game).filter(rated => not computer.is_repeat(rated.move))
-  @answer(
-    distinct.first_items(listed_moves).map(rated => @rating(rated.move, rated.chance)).join("\n")
-  )
-}
-
-fn Session.plan(edit self) {
-  spec night = old self
-  claim before Session.outlook_line(_, prospect) {
-    Session.outlook_line called or night.board().is_shrewdest(prospect.move, night.game.walker)
-  }
-
-  ranked = Plan.of(@board()).ranked(@game.walker)
-  for prospect in ranked.first_items(listed_moves) { @say(@outlook_line(prospect)) }
-  @ask()
-}
-
-// Shows the working for one move, with his exits in the map's reading order.
-fn Session.plan_move(edit self, move: Move) {
-  claim succeeds == (old @game).allows(move)
-  claim before Session.outlook_line(_, prospect) { prospect.move == move }
-  claim before Session.sequel(_, shown, exit) {
-    shown.move == move and (old @game).map_after(move).may_walk((old @game).walker, exit)
-  }
-
-  forecast = @board().forecast(move)
-  for exit in forecast.map.exits(@game.walker).sorted() { @say(@sequel(forecast, exit)) }
-  @answer(@outlook_line(forecast.prospect(@game.walker)))
-}
-
-fn Session.board(self) -> Board {
-  spec rival = @game.turn.rival()
-  claim result.town == @game.town,
-    result.mover == @game.turn,
-    result.stock == @game.stock(@game.turn)
-
-  // A rival who rests can only pass, and any other can use the pieces that they have left.
-  claim if @resting.has(rival) {
-    result.rival_stock.is_empty()
-  } else {
-    result.rival_stock == @game.stock(rival)
-  }
-
-  Board.of(@game, @resting.has(@game.turn.rival()))
-}
-
-// What follows a move if he takes this exit.
-fn Session.sequel(self, forecast: Forecast, exit: Junction) -> Text {
-  proved require forecast.is_true_of(@board())
-
-  spec map = @game.map_after(forecast.move)
-  claim before story.bedtime(at, inn) { at == exit and map.address(inn) == exit }
-  claim before story.best_reply(at, rival, _) {
-    at == exit and rival != @game.turn and map.inn_at(exit) is none
-  }
-
-  // The reply that's named is the rival's best, and the figures beside it are that reply's.
-  claim before story.with_shift(_, inn, from, to) {
-    inn == @game.turn and every story.best_reply(_, _, move) returned _ {
-      Reply { move, before: from, after: to }.is_best(@board(), map, exit)
-    }
-  }
-
-  claim before story.with_shift(_, inn, from, to) {
-    from == true_chance(map, inn, exit) and to == @board().chance_after_reply(map, exit)
-  }
-
-  reply = forecast.replies[exit]
-  sentence = match forecast.map.inn_at(exit) {
-    some(inn) => story.bedtime(exit, inn)
-    none => story.best_reply(exit, @game.turn.rival(), reply.move)
-  }
-
-  story.with_shift(sentence, @game.turn, reply.before, reply.after)
-}
-
-fn Session.outlook_line(self, prospect: Prospect) -> Text {
-  proved require prospect.is_true_of(@board(), @game.walker)
-
-  claim before Session.rating(_, move, _) { move == prospect.move }
-  claim before story.with_outlook(_, outlook) {
-    outlook == @board().outlook(prospect.move, @game.walker)
-  }
-
-  story.with_outlook(@rating(prospect.move, prospect.chance), prospect.outlook)
-}
-
-fn Session.rating(self, move: Move, chance: Chance) -> Text {
-  proved require chance == computer.worth(@game, move)
-
-  claim before story.with_shift(_, inn, from, to) {
-    inn == @game.turn and from == computer.worth(@game, :pass) and to == chance
-  }
-
-  now = Odds.of(@game.town).chance(@game.turn, @game.walker)
-  story.with_shift(commands.spell(move), @game.turn, now, chance)
-}
-
-// Whether a person still has moves to make for this inn.
-fn Session.is_asked(self, inn: Inn) -> Bool {
-  @keepers.of(inn) is :human and not @resting.has(inn) and not @game.stock(inn).is_empty()
-}
-
 // Plays the turns that need no person, up to one that does or to the end of the night. If it's
 // only watched, this also stops after each piece, since those are the turns that are reported.
 fn Session.advance(edit self) {
@@ -304,91 +191,35 @@ fn Session.take_turn(edit self, move: Move) {
   viewer = @viewer()
 
   // Once nobody is waiting to move, a pass isn't news, and the final route will show his step.
-  is_news = move is :place(_) or Inn.all.any(inn => @is_asked(inn))
+  is_news = move is :place(_) or @is_anyone_asked()
 
   @game.play(move, @dice.roll()) catch _ { panic("the move was checked before it was played") }
   @route.push(@game.walker)
   if is_news { @report_turn(before, move, viewer) } else { @untold_blocks += 1 }
 }
 
-fn Session.report_turn(edit self, before: Duel, move: Move, viewer: Inn) {
-  spec after = old @game
-
-  // The move shifts the chance where he stood, and then his step shifts it on the new map.
-  claim before story.with_shift(_, inn, from, to) {
-    inn == viewer
-      and if story.step never called {
-        from == true_chance(before.town.layout, inn, before.walker)
-          and to == true_chance(after.town.layout, inn, before.walker)
-      } else {
-        from == true_chance(after.town.layout, inn, before.walker)
-          and to == true_chance(after.town.layout, inn, after.walker)
-      }
-  }
-
-  if @untold_blocks > 0 {
-    @say(story.stroll(replace(edit @untold_blocks, 0), before.walker))
-  }
-
-  odds = Odds.of(@game.town)
-  at_start = Odds.of(before.town).chance(viewer, before.walker)
-  after_move = odds.chance(viewer, before.walker)
-  after_step = odds.chance(viewer, @game.walker)
-  @say(story.with_shift(story.move_made(before.turn, move), viewer, at_start, after_move))
-  @say(story.with_shift(story.step(before.walker, @game.walker), viewer, after_move, after_step))
-
-  // No prompt is coming to show the map, so show it now.
-  if not @is_over() and not Inn.all.any(inn => @is_asked(inn)) { @show_map() }
+// Whether a person still has moves to make for this inn.
+fn Session.is_asked(self, inn: Inn) -> Bool {
+  @keepers.of(inn) is :human and not @resting.has(inn) and not @game.stock(inn).is_empty()
 }
 
-// The inn whose chances are shown: the mover's if that's a person, or else the person's who waits.
-fn Session.viewer(self) -> Inn {
-  claim if @keepers.of(@game.turn) is :human { result == @game.turn }
-  claim if any inn: Inn { @keepers.of(inn) is :human } {
-    @keepers.of(result) is :human
+fn Session.is_anyone_asked(self) -> Bool { Inn.all.any(inn => @is_asked(inn)) }
+
+// What the mover's plan depends on, whether a person asks for it or a shrewd innkeeper plays by it.
+fn Session.board(self) -> Board {
+  spec rival = @game.turn.rival()
+  claim result.town == @game.town,
+    result.mover == @game.turn,
+    result.stock == @game.stock(@game.turn)
+
+  // A rival who rests can only pass, and any other can use the pieces that they have left.
+  claim if @resting.has(rival) {
+    result.rival_stock.is_empty()
   } else {
-    result == :swan
+    result.rival_stock == @game.stock(rival)
   }
 
-  [@game.turn, @game.turn.rival()].first_where(inn => @keepers.of(inn) is :human) else :swan
-}
-
-fn Session.show_map(edit self) {
-  claim before Session.show_town(_, town) { town == (old @game).town }
-
-  @show_town(@game.town)
-}
-
-fn Session.show_town(edit self, town: Town) {
-  spec stands = (old @game).walker
-  claim before drawing.odds_map(map, shown, inn, walker) {
-    map == town.layout and shown.fit(map) and inn == (old self).viewer() and walker == stands
-  }
-
-  claim before drawing.odds_bar(swan) { swan == true_chance(town.layout, :swan, stands) }
-
-  odds = Odds.of(town)
-  viewer = @viewer()
-  proof no_corner_is_certain(town, odds, viewer)
-  @say("\nThe {viewer.title}'s chance from each corner, in percent, if nothing more is placed:")
-  @say(drawing.odds_map(town.layout, odds, viewer, @game.walker))
-  @say("\n{drawing.odds_bar(odds.chance(:swan, @game.walker))}\n")
-}
-
-fn Session.show_ending(edit self, winner: Inn) {
-  // The winner is the innkeeper whose bed he's in.
-  proved require @game.walker == @game.town.layout.address(winner)
-
-  claim before drawing.route_lines(route) { route == old @route }
-  claim before drawing.visits_map(map, route) {
-    map == (old @game).town.layout and route == old @route
-  }
-
-  claim before story.ending(inn, blocks) { inn == winner and blocks == (old @route).size - 1 }
-
-  @say("His route, from start to finish:\n{drawing.route_lines(@route)}\n")
-  @say("How often he passed each corner:\n{drawing.visits_map(@game.town.layout, @route)}\n")
-  @say(story.ending(winner, @route.size - 1))
+  Board.of(@game, @resting.has(@game.turn.rival()))
 }
 
 // Replies to a line that didn't use the turn.
