@@ -1,5 +1,5 @@
-// A slow model of planning, in the ticket's words. It plays the move, sends him down each exit in
-// turn, and asks for the rival's hints there. It shares no code with src/planner.stet.
+// A slow model of planning, as README.md describes it. It plays the move, sends him down each exit
+// in turn, and takes the rival's first hint there. It shares no code with src/planner.stet.
 import ./computer
 import ./duel { Duel, Move }
 import ./grid { Junction }

@@ -1,3 +1,4 @@
+// How a plan is worked out, mostly against model.tests. advice.tests checks what `plan` prints.
 import ./dice { Roll }
 import ./helpers { Attempt, at, open_duel, sign }
 import ./model

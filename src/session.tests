@@ -1,3 +1,4 @@
+// Commands and turns. advice.tests and reports.tests cover the session's other parts.
 import ./helpers { against_computer, open_duel, reply, start_night, two_people }
 
 // A line that shifts a chance pads its sentence to this width, so that the figures line up.
@@ -65,35 +66,11 @@ test "a player is told which kind of piece has run out" {
   expect reply(edit night, one_too_many).lines()[0] == reason
 }
 
-test "a hint, a try and the move itself all show the same odds" (seed: u64, is_bears_turn: Bool) {
-  var night = start_night(Duel.new(Town.generate(seed)))
-  if is_bears_turn { night.respond("pass") }
-
-  hints = reply(edit night, "hint").lines().map(line => "{line}")
-  expect hints.size == 4 and hints[0].starts_with(commands.spell(computer.choose(night.game)))
-  for hint in hints[..3] {
-    (move, shift) = (hint[..sentence_width].trim(), hint[sentence_width..])
-    preview = reply(edit night, "try {move}")
-    expect preview.lines().has(hint)
-    expect preview.contains("@{shift.cut_last(' ').1?.trim_suffix("%") else ""}@")
-
-    var played = start_night(night.game)
-    expect reply(edit played, move).lines()[0].ends_with(shift)
-  }
-}
-
 test "an innkeeper who rests isn't asked again, and the rival plays on" {
   var night = start_night(open_duel())
   expect reply(edit night, "rest").ends_with("Bear, your move (2 gates and 3 signs left):")
   expect reply(edit night, "gate a1 b1").ends_with("Bear, your move (1 gate and 3 signs left):")
   expect reply(edit night, "rest").ends_with(" wins!") and night.game.stock(:swan) == duel.Stock {}
-}
-
-test "blocks that he walked in silence are told before the next piece is placed" {
-  var night = start_night(open_duel(), against_computer)
-  lines = reply(edit night, "rest").lines().map(line => "{line}")
-  expect lines[1] == "He wanders on for 1 block, to {grid.name(night.route[1])}."
-  expect lines[2].starts_with("The Bear makes")
 }
 
 // Lines that don't use a turn.
@@ -133,41 +110,9 @@ test "until he moves, nothing that's shown depends on the dice" (
   }
 }
 
-test "a plan neither shows the dice nor uses them" {
-  set_time_limit(120s)
-  var nights = [0, 1].map(secret => start_night(open_duel(), two_people, [u8(secret); 16]))
-  expect nights[0].take_output() == nights[1].take_output()
-  expect reply(edit nights[0], "plan") == reply(edit nights[1], "plan")
-  var quiet = start_night(open_duel())
-  for _ in 0..3 {
-    expect reply(edit nights[0], "pass") == reply(edit quiet, "pass")
-  }
-}
-
 test "any line at all gets an answer" (line: Text) {
   var night = start_night(open_duel())
   expect reply(edit night, line).ends_with("left):") or night.is_over()
-}
-
-test "the printed route is every block that he walked, from the center to his bed" (
-  seed: u64,
-  secret: [u8; 16],
-) {
-  var night = start_night(Duel.new(Town.generate(seed)), two_people, secret)
-  var replay = copy night.game, rolls = Dice.new(secret), walked: List<Text> = ["D3"]
-  while replay.winner() is none {
-    replay.play(:pass, rolls.roll())
-    walked.push(grid.name(replay.walker))
-  }
-
-  while not night.is_over() { night.respond("rest") }
-  output = night.take_output().join("\n")
-  (_, some(ending)) = output.cut_text("from start to finish:\n") else panic("no route is shown")
-  expect ending.cut_text("\n\n").0.words().map(word => "{word}") == walked
-  expect ending.contains("After {(walked.size - 1).with_commas()} blocks")
-  expect ending.ends_with(
-    if replay.winner() == :swan { "The Swan wins!" } else { "The Bear wins!" }
-  )
 }
 
 test "a night plays to its end, whoever keeps the inns" {
@@ -212,4 +157,16 @@ test "help gives the commands, the limits on pieces and the map's legend" {
   expect help.contains(
     each("try gate C2 D2", "plan gate C2 D2", "a way to each inn", "@ sleepwalker")
   )
+}
+
+test "the help has both kinds of plan, after the hint" {
+  var night = start_night(open_duel())
+  help = reply(edit night, "help")
+  expect help.ends_with("\nSwan, your move (2 gates and 3 signs left):")
+  expect help.contains("""
+    hint             list the strongest moves, as the computer rates them
+    plan             list the strongest moves once your rival's reply is counted
+    plan gate C2 D2  see your rival's best replies to a gate, a sign or a pass
+    map              show the map again (so does an empty line)
+    """)
 }

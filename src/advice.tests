@@ -1,9 +1,5 @@
-// What `plan` prints, word for word, in the cases that the owner gave.
-import ./dice { Dice }
-import ./duel { Duel }
-import ./helpers { at, lay, reply, start_night, two_people, uniform_layout }
-import ./session { Session }
-import ./town { Town }
+// What `try`, `hint` and `plan` print. planner.tests checks how a plan is worked out.
+import ./helpers { at, lay, open_duel, reply, start_night, two_people, uniform_layout }
 
 // Two people type a line each in turn, on the first dice that take him along this route.
 fn night_after(town: u64, lines: [Text], route: Str) -> Session {
@@ -30,6 +26,23 @@ fn answer(take night: Session, line: Str) -> Text {
   (said, some(prompt)) = output.cut_last('\n') else panic("there's no prompt")
   expect prompt.ends_with(", your move (2 gates and 3 signs left):")
   said
+}
+
+test "a hint, a try and the move itself all show the same odds" (seed: u64, is_bears_turn: Bool) {
+  var night = start_night(Duel.new(Town.generate(seed)))
+  if is_bears_turn { night.respond("pass") }
+
+  hints = reply(edit night, "hint").lines().map(line => "{line}")
+  expect hints.size == 4 and hints[0].starts_with(commands.spell(computer.choose(night.game)))
+  for hint in hints[..3] {
+    (move, shift) = (hint[..sentence_width].trim(), hint[sentence_width..])
+    preview = reply(edit night, "try {move}")
+    expect preview.lines().has(hint)
+    expect preview.contains("@{shift.cut_last(' ').1?.trim_suffix("%") else ""}@")
+
+    var played = start_night(night.game)
+    expect reply(edit played, move).lines()[0].ends_with(shift)
+  }
 }
 
 test "a plan lists the three best outlooks, and equals keep the order of a hint" {
@@ -71,15 +84,6 @@ test "a plan lists all the moves if there are fewer than three" {
   night = start_night(Duel.new(Town.of(map)))
   listed = answer(night, "plan")
   expect listed.starts_with("pass ") and listed.lines().size == 1
-}
-
-test "the help has both kinds of plan, after the hint" {
-  expect answer(night_after(7, [], ""), "help").contains("""
-    hint             list the strongest moves, as the computer rates them
-    plan             list the strongest moves once your rival's reply is counted
-    plan gate C2 D2  see your rival's best replies to a gate, a sign or a pass
-    map              show the map again (so does an empty line)
-    """)
 }
 
 test "the working for a sign has each exit, in reading order" {
@@ -134,6 +138,17 @@ test "an exit to an inn has no reply" {
   // In town 4, the Bear is at F4.
   working = answer(night_after(4, ["pass", "pass"], "D4 E4"), "plan pass")
   expect working.lines().has("At F4, he lies down at the Bear           Swan  0.0% -> 0.0%")
+}
+
+test "a plan neither shows the dice nor uses them" {
+  set_time_limit(120s)
+  var nights = [0, 1].map(secret => start_night(open_duel(), two_people, [u8(secret); 16]))
+  expect nights[0].take_output() == nights[1].take_output()
+  expect reply(edit nights[0], "plan") == reply(edit nights[1], "plan")
+  var quiet = start_night(open_duel())
+  for _ in 0..3 {
+    expect reply(edit nights[0], "pass") == reply(edit quiet, "pass")
+  }
 }
 
 test "a mistyped or forbidden move gets the answer that try gives it" {
