@@ -1,5 +1,6 @@
 import ./dice { Dice, Roll }
-import ./helpers { Attempt, open_duel, sign, town_with_pieces }
+import ./helpers { Attempt, duel_after, open_duel, sign, town_with_pieces }
+import ./model
 
 test "no move at all beats the computer's" (seed: u64, rolls: [Roll; 8], turns: u8) {
   var game = Duel.new(Town.generate(seed))
@@ -41,6 +42,16 @@ test "among equals it prefers a pass, and then a gate" {
 
   expect ranks.is_sorted()
   expect ranks.chunks_by(rank => rank.0).any(equals => Set.of(equals).size == 3)
+}
+
+test "the moves are ranked as the model's hints are, ties and all" (
+  seed: u64,
+  turns: [(Attempt, Roll); 9],
+) {
+  game = duel_after(seed, turns)
+  ranked = ranked_moves(game).filter(rated => not is_repeat(rated.move))
+  expect ranked.map(rated => model.Hint { move: rated.move, chance: rated.chance })
+    == model.hints(game)
 }
 
 test "it beats an innkeeper who does nothing" {

@@ -1,5 +1,5 @@
 // What the tests share: maps and moves by the names of their junctions, and nights on fixed dice.
-import ./dice { Dice }
+import ./dice { Dice, Roll }
 import ./duel { Duel, Move, Piece, Placement }
 import ./grid { Junction, block_count }
 import ./layout { Layout, Street }
@@ -49,6 +49,18 @@ pub fn town_with_pieces(seed: u64, attempts: [Attempt]) -> Town {
   }
 
   town
+}
+
+// A duel after those of the turns that are allowed, and don't take him to bed.
+pub fn duel_after(seed: u64, turns: [(Attempt, Roll)]) -> Duel {
+  var game = Duel.new(Town.generate(seed))
+  for (attempt, roll) in turns {
+    var next = copy game
+    next.play(attempt.move(), roll) catch _ { continue }
+    if next.winner() is none { game = next }
+  }
+
+  game
 }
 
 pub const two_people = Keepers { swan: :human, bear: :human }

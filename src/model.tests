@@ -1,10 +1,38 @@
-// A slow model of planning, as README.md describes it. It plays the move, sends him down each exit
-// in turn, and takes the rival's first hint there. It shares no code with src/planner.stet.
-import ./computer
-import ./duel { Duel, Move }
+// A slow model of hints and plans, as README.md and NOTES.md describe them. It plays the move,
+// sends him down each exit in turn, and takes the rival's first hint there. It finds the allowed
+// moves for itself, so that one which the game's own list left out would be noticed. It shares no
+// code with src/computer.stet or src/planner.stet.
+import ./duel { Duel, Move, Piece, Placement }
 import ./grid { Junction }
 import ./layout { Layout }
 import ./odds { Odds }
+
+pub data Hint { move: Move, chance: Int }
+
+// A move for each map that the mover could leave, best first. Among equals a pass comes first, then
+// gates and then signs, each in the reading order of its junctions.
+pub fn hints(game: Duel) -> List<Hint> {
+  var moves: List<Move> = [:pass]
+  for piece in [Piece.gate, Piece.sign] {
+    for from in 0..grid.junction_count {
+      for to in grid.Direction.all
+          .filter_map(direction => grid.neighbor(from, direction))
+          .sorted() {
+        moves.push(:place(Placement { piece, from, to }))
+      }
+    }
+  }
+
+  var maps = Set<Layout>(), found = List<Hint>()
+  for move in moves {
+    town = game.town_after(move) catch _ { continue }
+    if maps.has(town.layout) { continue }
+    maps.add(town.layout)
+    found.push(Hint { move, chance: Odds.of(town).chance(game.turn, game.walker) })
+  }
+
+  found.sorted_by(hint => -hint.chance)
+}
 
 // What follows if he takes this exit. There's no reply at an inn.
 pub data Sequel { exit: Junction, reply: Move?, before: Int, after: Int }
@@ -23,7 +51,7 @@ pub fn sequels(game: Duel, move: Move, is_rival_resting: Bool) -> List<Sequel> {
       continue
     }
 
-    reply: Move = if is_rival_resting { :pass } else { computer.choose(next) }
+    reply: Move = if is_rival_resting { :pass } else { hints(next)[0].move }
     before = Odds.of(next.town).chance(game.turn, exit)
     after = Odds.of(next.town_after(reply)).chance(game.turn, exit)
     found.push(Sequel { exit, reply, before, after })
@@ -41,13 +69,9 @@ pub data Prospect { move: Move, outlook: Int }
 
 // Every move that a hint could list, in the order that a plan would.
 pub fn plan(game: Duel, is_rival_resting: Bool) -> List<Prospect> {
-  var maps = Set<Layout>(), prospects = List<Prospect>()
-  for computer.Rated { move, .. } in computer.ranked_moves(game) {
-    map = game.town_after(move).layout
-    if maps.has(map) { continue }
-    maps.add(map)
-    prospects.push(Prospect { move, outlook: outlook(sequels(game, move, is_rival_resting)) })
-  }
+  prospects = hints(game).map(hint => {
+    Prospect { move: hint.move, outlook: outlook(sequels(game, hint.move, is_rival_resting)) }
+  })
 
   prospects.sorted_by(prospect => -prospect.outlook)
 }

@@ -1,19 +1,7 @@
 // How a plan is worked out, mostly against model.tests. advice.tests checks what `plan` prints.
 import ./dice { Roll }
-import ./helpers { Attempt, at, open_duel, sign }
+import ./helpers { Attempt, at, duel_after, open_duel, sign }
 import ./model
-
-// A duel after those of the turns that are allowed, and don't take him to bed.
-fn duel_after(seed: u64, turns: [(Attempt, Roll)]) -> Duel {
-  var game = Duel.new(Town.generate(seed))
-  for (attempt, roll) in turns {
-    var next = copy game
-    next.play(attempt.move(), roll) catch _ { continue }
-    if next.winner() is none { game = next }
-  }
-
-  game
-}
 
 test "a forecast agrees with playing the move out" (
   seed: u64,
