@@ -14,11 +14,9 @@ fn Session.preview(edit self, move: Move) {
 const listed_moves = 3
 
 fn Session.hint(edit self) {
-  distinct = computer.ranked_moves(@game).filter(rated => not computer.is_repeat(rated.move))
+  ranked = computer.ranked_moves(@game)
   @answer(
-    distinct.first_items(listed_moves)
-      .map(rated => @rating_line(rated.move, rated.chance))
-      .join("\n")
+    ranked.first_items(listed_moves).map(rated => @rating_line(rated.move, rated.chance)).join("\n")
   )
 }
 

@@ -1,6 +1,9 @@
 import ./dice { Dice, Roll }
-import ./helpers { Attempt, duel_after, open_duel, sign, town_with_pieces }
+import ./duel { Piece, Placement }
+import ./grid { junction_count }
+import ./helpers { Attempt, duel_after, open_duel, sign }
 import ./model
+import ./town { Town }
 
 test "no move at all beats the computer's" (seed: u64, rolls: [Roll; 8], turns: u8) {
   var game = Duel.new(Town.generate(seed))
@@ -49,7 +52,7 @@ test "the moves are ranked as the model's hints are, ties and all" (
   turns: [(Attempt, Roll); 9],
 ) {
   game = duel_after(seed, turns)
-  ranked = ranked_moves(game).filter(rated => not is_repeat(rated.move))
+  ranked = ranked_moves(game)
   expect ranked.map(rated => model.Hint { move: rated.move, chance: rated.chance })
     == model.hints(game)
 }
@@ -66,24 +69,4 @@ test "it beats an innkeeper who does nothing" {
   }
 
   expect wins >= 16
-}
-
-test "the choices are the ranked moves, with each map once" (seed: u64, attempts: [Attempt; 8]) {
-  game = Duel.new(town_with_pieces(seed, attempts))
-  found = choices(game.town, Stock {})
-  expect found.all(choice => choice.town == game.town_after(choice.move))
-
-  maps = Set.of(found.map(choice => choice.town.layout))
-  expect maps.size == found.size
-  expect maps == Set.of(ranked_moves(game).map(rated => game.town_after(rated.move).layout))
-}
-
-test "only the pieces that are left give choices" {
-  stock = Stock { gates: each(0, 1), signs: each(0, 1) }
-  moves = choices(open_duel().town, stock).map(choice => choice.move)
-  expect moves[0] == :pass
-  for piece in Piece.all {
-    is_offered = moves.any(move => move is :place(placed) and placed.piece == piece)
-    expect is_offered == (stock.count(piece) > 0)
-  }
 }

@@ -1,7 +1,7 @@
 // A slow model of hints and plans, as README.md and NOTES.md describe them. It plays the move,
 // sends him down each exit in turn, and takes the rival's first hint there. It finds the allowed
 // moves for itself, so that one which the game's own list left out would be noticed. It shares no
-// code with src/computer.stet or src/planner.stet.
+// code with src/moves.stet, src/computer.stet or src/planner.stet.
 import ./duel { Duel, Move, Piece, Placement }
 import ./grid { Junction }
 import ./layout { Layout }

@@ -1,8 +1,8 @@
 // Looks past a move, to the sleepwalker's step and the rival's reply. It never sees the dice.
-import ./computer { Choice }
 import ./duel { Duel, Move, Stock }
 import ./grid { Junction, junction_count }
 import ./layout { Inn, Layout }
+import ./moves { Choice }
 import ./odds { Chance, Odds, certain, true_chance }
 import ./town { Town }
 
@@ -128,7 +128,7 @@ fn Board.best_replies(self, town: Town) -> [Reply; junction_count] {
     replies[at] = Reply { move: :pass, before: chance, after: chance }
   }
 
-  choices = computer.choices(town, @rival_stock)
+  choices = moves.allowed(town, @rival_stock)
   for index, choice in choices {
     invariant every at: Junction { replies[at].is_true_of(self, town.layout, at) }
     invariant every at: Junction {
@@ -199,7 +199,7 @@ pub type Plan { pub readonly board: Board, forecasts: List<Forecast> }
 pub fn Plan.of(board: Board) -> Plan uses nothing {
   claim result.board == board
 
-  forecasts = computer.choices(board.town, board.stock).map(choice => board.forecast_of(choice))
+  forecasts = moves.allowed(board.town, board.stock).map(choice => board.forecast_of(choice))
   Plan { board, forecasts }
 }
 

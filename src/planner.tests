@@ -1,4 +1,5 @@
 // How a plan is worked out, mostly against model.tests. advice.tests checks what `plan` prints.
+import ./computer
 import ./dice { Roll }
 import ./helpers { Attempt, at, duel_after, open_duel, sign }
 import ./model
