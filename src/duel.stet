@@ -52,14 +52,18 @@ pub spec fn Move.applied_to(self, map: Layout) -> Layout {
   changed
 }
 
+// What the map asks of a piece, whether an innkeeper places it or it's part of a head start.
+pub spec fn Placement.can_stand_on(self, map: Layout) -> Bool {
+  map.street(@from, @to) == :open
+    and map.inn_at(@from) is none
+    and map.inn_at(@to) is none
+    and is_fit(Move.place(self).applied_to(map))
+}
+
 // What an innkeeper may do depends only on the map, and on the pieces that they have left.
 pub spec fn Move.is_allowed(self, map: Layout, stock: Stock) -> Bool {
   :place(placed) = self else return true
-  stock.count(placed.piece) > 0
-    and map.street(placed.from, placed.to) == :open
-    and map.inn_at(placed.from) is none
-    and map.inn_at(placed.to) is none
-    and is_fit(@applied_to(map))
+  stock.count(placed.piece) > 0 and placed.can_stand_on(map)
 }
 
 pub spec fn Duel.map_after(self, move: Move) -> Layout { move.applied_to(@town.layout) }

@@ -1,9 +1,9 @@
 // Reads the list of pieces that already stand when a night begins. They belong to neither inn.
 import ./commands
-import ./duel { Move, Placement, Refusal, Stock }
+import ./duel { Move, Placement, Refusal }
 import ./grid { Block }
 import ./layout { Layout }
-import ./town { Town, is_fit }
+import ./town { Town, is_fit, why_unfit }
 
 const max_entries = 4
 
@@ -25,12 +25,15 @@ spec fn map_after(bare: Layout, entries: [Text], count: Int) -> Layout {
   move_of(entries[count - 1]).applied_to(map_after(bare, entries, count - 1))
 }
 
-// There are at most four entries, and each is a piece that play would allow after those before it.
+// This entry is a gate or a sign that can stand on the map after those before it.
+spec fn is_playable_at(bare: Layout, entries: [Text], index: Int) -> Bool {
+  0 <= index < entries.size
+    and move_of(entries[index]) is :place(placed)
+    and placed.can_stand_on(map_after(bare, entries, index))
+}
+
 pub spec fn is_playable(bare: Layout, entries: [Text]) -> Bool {
-  entries.size <= 4 and every index, entry in entries {
-    move_of(entry) is :place(_)
-      and move_of(entry).is_allowed(map_after(bare, entries, index), Stock {})
-  }
+  entries.size <= 4 and every index in 0..entries.size { is_playable_at(bare, entries, index) }
 }
 
 spec fn stands_on(entry: Str, map: Layout) -> Bool {
@@ -53,37 +56,31 @@ pub spec fn adds_exactly(entries: [Text], bare: Layout, map: Layout) -> Bool {
 }
 
 // The town with every entry's piece standing in it.
-pub fn set_up(town: Town, entries: [Text]) -> Town {
-  claim succeeds == is_playable(town.layout, entries)
-  claim if succeeds { adds_exactly(entries, town.layout, result.layout) }
+pub fn set_up(bare: Town, entries: [Text]) -> Town {
+  claim succeeds == is_playable(bare.layout, entries)
+  claim if succeeds { adds_exactly(entries, bare.layout, result.layout) }
 
   if entries.size > max_entries { fail Mistake.too_many }
 
-  // The map before each entry, and then the one after the last.
-  var maps: List<Layout> = [town.layout]
+  // A corner that's cut off is reported only if nothing else is wrong with the list, so the first
+  // entry that does that is held until the end.
+  var map = bare.layout, cut_off: Mistake? = none
   for index, entry in entries {
-    invariant maps.size == index + 1
-    invariant every count in 0..=index { maps[count] == map_after(town.layout, entries, count) }
-    invariant adds_exactly(entries[..index], town.layout, maps[index])
-    invariant every done in 0..index {
-      move_of(entries[done]) is :place(_)
-        and move_of(entries[done]).is_allowed(maps[done], Stock {}) == is_fit(maps[done + 1])
-    }
+    invariant map == map_after(bare.layout, entries, index)
+    invariant adds_exactly(entries[..index], bare.layout, map)
+    invariant (cut_off is none)
+      == every done in 0..index { is_playable_at(bare.layout, entries, done) }
+    invariant if cut_off is none { is_fit(map) }
 
     placed = parse_entry(entry) else fail Mistake.not_a_piece(entry)
-    changed = placed.put_on(maps[index]) catch reason { fail Mistake.refused(entry, reason) }
-    maps.push(changed)
+    map = placed.put_on(map) catch reason { fail Mistake.refused(entry, reason) }
+    if cut_off is none and why_unfit(map) is some(why) {
+      cut_off = Mistake.refused(entry, :unfit(why))
+    }
   }
 
-  // A corner that's cut off is reported only if nothing else is wrong with the list.
-  var ready = town
-  for index, entry in entries {
-    invariant every done in 0..index { is_fit(maps[done + 1]) }
-
-    ready = Town.of(maps[index + 1]) catch why { fail Mistake.refused(entry, :unfit(why)) }
-  }
-
-  ready
+  if cut_off is some(mistake) { fail mistake }
+  Town.of_fit(map)
 }
 
 fn parse_entry(entry: Str) -> Placement? {

@@ -28,22 +28,37 @@ pub spec fn Unfit.is_true_of(self, map: Layout) -> Bool {
   }
 }
 
+pub fn why_unfit(map: Layout) -> Unfit? {
+  claim (result is none) == is_fit(map)
+  claim if result is some(why) { why.is_true_of(map) }
+
+  to_swan = map.reaching(:swan)
+  to_bear = map.reaching(:bear)
+  for junction in 0..junction_count {
+    if not to_swan[junction] and not to_bear[junction] { return Unfit.strands(junction) }
+  }
+
+  for junction in 0..junction_count {
+    if map.inn_at(junction) is not none { continue }
+    if not to_swan[junction] { return Unfit.cuts_off(junction, :swan) }
+    if not to_bear[junction] { return Unfit.cuts_off(junction, :bear) }
+  }
+
+  none
+}
+
 pub fn Town.of(map: Layout) -> Town {
   claim succeeds == is_fit(map)
   claim if fails why { why.is_true_of(map) }
   claim if succeeds { result.layout == map }
 
-  to_swan = map.reaching(:swan)
-  to_bear = map.reaching(:bear)
-  for junction in 0..junction_count {
-    if not to_swan[junction] and not to_bear[junction] { fail Unfit.strands(junction) }
-  }
+  if why_unfit(map) is some(why) { fail why }
+  Town.of_fit(map)
+}
 
-  for junction in 0..junction_count {
-    if map.inn_at(junction) is not none { continue }
-    if not to_swan[junction] { fail Unfit.cuts_off(junction, :swan) }
-    if not to_bear[junction] { fail Unfit.cuts_off(junction, :bear) }
-  }
+// For a map that has been checked already.
+pub fn Town.of_fit(map: Layout) -> Town {
+  proved require is_fit(map)
 
   Town { layout: map }
 }
