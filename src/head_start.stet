@@ -7,7 +7,7 @@ import ./town { Town, is_fit, why_unfit }
 
 const max_entries = 4
 
-pub type Mistake = no_town | too_many | not_a_piece(entry: Text) | refused(entry: Text, Refusal)
+pub type Mistake = too_many | not_a_piece(entry: Text) | refused(entry: Text, Refusal)
 
 // Empty entries are kept, so that they can be refused.
 pub fn entries_of(list: Str) -> List<Text> { list.split(',').map(entry => "{entry.trim()}") }

@@ -41,6 +41,15 @@ Options is cli.Cli {
 // A town that's picked for you has a short number, so that it's easy to ask for again.
 const short_seeds = 100_000
 
+// A head start that suits one town may not suit another, so its town can't be left to luck.
+type TownNeeded {}
+
+fn Options.pick_town_seed(self) -> u64 {
+  if @town is some(seed) { return seed }
+  if not @head_start.is_empty() { fail TownNeeded {} }
+  u64(Random.below(short_seeds))
+}
+
 fn Options.head_start_entries(self) -> List<Text> {
   @head_start.flat_map(list => head_start.entries_of(list.text()))
 }
@@ -63,15 +72,19 @@ fn play(options: Options) {
   // Nothing is printed for a list that has a mistake.
   claim before Console.print(_) { head_start.set_up returned _ }
 
-  if options.town is none and not options.head_start.is_empty() { fail head_start.Mistake.no_town }
-
-  seed = options.town else u64(Random.below(short_seeds))
+  seed = options.pick_town_seed()
   game = Duel.new(head_start.set_up(Town.generate(seed), options.head_start_entries()))
   Console.print("STEERING THE SLEEPWALKER, town {seed}\n\n{story.introduction}\n")
   Console.print(story.help())
 
   keepers = Keepers { swan: options.swan, bear: options.bear }
-  var night = Session.new(game, Dice.secret(), keepers)
+  converse(Session.new(game, Dice.secret(), keepers))
+}
+
+// Prints what the session says, and hands it each line that's typed, until the night is over.
+fn converse(take night: Session) {
+  proved require night.is_over() or night.awaits_a_person() or night.is_watched()
+
   var input = io.stdin()
   loop {
     for text in night.take_output() { Console.print(text) }
@@ -85,12 +98,15 @@ fn play(options: Options) {
   }
 }
 
+// Says why no night can begin, and returns the exit code.
+fn refuse(reason: Str) -> u8 { io.report(2, "sleepwalker: {system.unquoted_line(reason)}") }
+
 fn main() -> u8 {
   options = cli.read<Options>("sleepwalker") catch e { return cli.report(e) }
   play(options) catch e {
     return match e {
-      head_start.Mistake(mistake) =>
-        io.report(2, "sleepwalker: {system.unquoted_line(story.bad_head_start(mistake))}")
+      TownNeeded(_) => refuse(story.town_needed)
+      head_start.Mistake(mistake) => refuse(story.bad_head_start(mistake))
       io.Error(reason) => io.report(1, "sleepwalker: {reason}")
     }
   }

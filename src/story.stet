@@ -68,9 +68,10 @@ pub fn refusal(reason: Refusal) -> Text {
   }
 }
 
+pub const town_needed = "A head start needs --town, since streets differ from town to town."
+
 pub fn bad_head_start(mistake: head_start.Mistake) -> Text {
   match mistake {
-    :no_town => "A head start needs --town, since streets differ from town to town."
     :too_many => "The head start has too many entries: four is the most."
     :not_a_piece(entry) =>
       "\"{entry}\" in the head start: That isn't a gate or a sign with two junctions (A1 to G5)."
