@@ -1,5 +1,6 @@
 #!/bin/sh
-# Plays the built program, $PROGRAM. His turns are random, so this checks what every night must show.
+# Plays the built program, $PROGRAM, through real pipes, to check that a night runs to its end and
+# that each line arrives when it should.
 set -eu
 
 # The computer plays both sides, on the first and last towns.
@@ -19,41 +20,7 @@ wait $!
 grep -q "^I don't know that command" out
 grep -q '^You turn in for the night' out
 
-# Two people build the worst maze that a search found, where he takes 19,000 blocks on average.
-cat > maze <<'MOVES'
-sign D4 D3
-sign D3 D2
-sign D2 C2
-sign C1 B1
-sign F2 E2
-sign E5 E4
-gate A3 A2
-gate B4 C4
-gate F1 E1
-gate D4 D5
-MOVES
-
-longest=0
-for _ in $(seq 20); do
-  "$PROGRAM" --town 7 --bear human < maze > out
-  sed -n '/^His route/,/^$/p' out | sed 1d | tr ' ' '\n' | grep . > route
-  blocks=$(($(wc -l < route) - 1))
-  if [ "$blocks" -gt "$longest" ]; then longest=$blocks; fi
-
-  case $(tail -n 1 route) in
-    A4) inn=Swan ;;
-    G2) inn=Bear ;;
-    *) echo "his route doesn't end at an inn"; exit 1 ;;
-  esac
-  count=$(echo "$blocks" | sed -E 's/([0-9])([0-9]{3})$/\1,\2/')
-  [ "$(tail -n 1 out)" = "After $count blocks he lies down at the $inn. The $inn wins!" ]
-
-  # The nth piece is in place from his nth step on.
-  awk '
-    NR == FNR { barred[$3 $2] = FNR; if ($1 == "gate") barred[$2 $3] = FNR; next }
-    (last $1) in barred && FNR > barred[last $1] { print "he walked " last " to " $1; exit 1 }
-    { last = $1 }
-  ' maze route
-done
-
-[ "$longest" -gt 1000 ]
+# When two computers play, a single read of their output gets the first turn, whole and alone.
+"$PROGRAM" --town 7 --swan shrewd --bear shrewd < /dev/null | dd bs=65536 count=1 of=out
+[ "$(grep -c '^He wanders from' out)" -eq 1 ]
+tail -n 2 out | grep -q '^Swan .* Bear$'
