@@ -28,7 +28,6 @@
   5. An entry cuts a corner off from either inn.
 
   For the last two, the first such entry is quoted as it was typed, less the spaces around it.
-- He can reach an inn while pieces are still unplayed, and that ends the duel.
 - An innkeeper who has no pieces left passes without being asked.
 - Among moves with equal chances, `hint` and the computer prefer a pass, and then a gate. Among equal
   outlooks, `plan` keeps the order of `hint`. Both list a gate once.

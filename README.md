@@ -1,72 +1,116 @@
 # Steering the Sleepwalker
 
-A street-blocking duel for the terminal. Two innkeepers, at the Swan and the Bear, each hope that a
-wealthy sleepwalker will end the night in their bed. They take turns to place gates and one-way
-signs, and after each turn he wanders a block, picking evenly among the open exits.
+This is a game of odds for the terminal, which you play against the computer or another person. Two
+innkeepers, at the Swan and the Bear, each hope that a wealthy sleepwalker will end the night in
+their bed. They take turns to place gates and one-way signs in the streets, and after each turn he
+wanders a block at random. The game works out his chance of reaching your inn from every corner, and
+your job is to shift it your way.
 
-Build it with `stet build`, and then:
+## An example
 
-    tmp/main                    # you keep the Swan, and the computer keeps the Bear
-    tmp/main --town 7           # a particular map (his turns still differ each time)
-    tmp/main --bear human       # two people at one keyboard
-    tmp/main --bear shrewd      # a stronger opponent, who plans for your reply
-    tmp/main --swan computer    # watch the computer play itself
+Build the game with `stet build`, and start a night in town 7:
 
-## Playing
-
-Each corner shows your chance of winning from there, if nothing more is placed. The sleepwalker is
-between the `@` marks. This is town 7, after `try gate C3 C4`:
-
-```text
-      A          B          C          D          E          F          G
-1   63.3 ----- 51.4 ----- 43.7 ----- 36.3 ----- 26.5 ----- 16.7 -----  8.4
-      |          |          |          |                     |          |
-2   75.2       47.3 ----- 43.2 ----- 38.7 ----- 30.6 ----- 15.3 -----[BEAR]
-      |                                |          |          |          |
-3   87.1 ----- 86.1       44.8 -----@44.8@----- 37.7       14.0 ----- 12.6
-      |          |          #          |                                |
-4  [SWAN]----- 85.1 ----- 71.5 ----- 57.9 ----- 54.0 ----- 50.2       23.9
-      |          |                     |          |          |          |
-5   91.4 ----- 82.9 ----- 72.1 ----- 61.3 ----- 53.9 ----- 46.4 ----- 35.2
+```sh
+tmp/main --town 7
 ```
 
-| Type | To |
-|-|-|
-| `gate C2 D2` | close the street between two neighboring junctions |
-| `sign C2 D2` | make that street one-way, from the first to the second |
-| `pass` | place nothing this turn, and keep your pieces |
-| `rest` | pass for the rest of the night |
-| `try gate C2 D2` | see the odds after a gate or a sign, without placing it |
-| `hint` | list the three strongest moves, as the computer rates them |
-| `plan` | list the three strongest moves once your rival's reply is counted |
-| `plan gate C2 D2` | see your rival's best replies to a gate, a sign or a pass |
-| `map`, `help`, `quit` | show the map, list the commands, or leave |
-
-You have two gates and three signs. A street holds one piece, for good, and a street to an inn's
-door holds none. Every corner has to keep a way to each inn. When nobody has anything more to
-place, he walks on until he finds a bed, and you're shown his whole route.
-
-A last map shows how often he passed each corner. Counts up to 99,999 are exact, as in `61x`. From
-100,000 they're whole thousands, rounded down, so `344k` means 344,000 to 344,999. From 100,000,000
-they're all `100M+`. The route and the number of blocks are always exact.
-
-## Planning
-
-The odds after a move flatter it, since your rival moves next. Its *outlook* is your chance after
-their best reply, averaged over the exits that he may take. A rival who rests always passes. This is
-`plan sign F2 E2` in town 7:
+You keep the Swan, and the computer keeps the Bear. Type one of these lines at each prompt:
 
 ```text
+hint
+plan sign F2 E2
+quit
+```
+
+The game prints this, with the answer to each line after its prompt:
+
+```text
+STEERING THE SLEEPWALKER, town 7
+
+A wealthy sleepwalker is out in the streets, and the Swan and the Bear each have
+a bed for him. Take turns to place a gate or a one-way sign. After each turn he
+wanders a block, picking evenly among the open exits, until he comes to an inn.
+
+gate C2 D2       close the street between C2 and D2
+sign C2 D2       make that street one-way, from C2 to D2
+pass             place nothing this turn
+rest             pass for the rest of the night
+try gate C2 D2   see the odds after a gate or a sign, without placing it
+hint             list the strongest moves, as the computer rates them
+plan             list the strongest moves once your rival's reply is counted
+plan gate C2 D2  see your rival's best replies to a gate, a sign or a pass
+map              show the map again (so does an empty line)
+help             show this list
+quit             leave the game
+
+A street holds one piece, for good, and a street to an inn's door holds none.
+Every corner has to keep a way to each inn.
+On the map:   @ sleepwalker   # gate   > < ^ v one-way signs
+
+The Swan's chance from each corner, in percent, if nothing more is placed:
+      A          B          C          D          E          F          G
+1   64.7 ----- 53.5 ----- 46.1 ----- 38.9 ----- 28.4 ----- 18.0 -----  9.0
+      |          |          |          |                     |          |
+2   75.9       49.8 ----- 46.0 ----- 42.1 ----- 33.5 ----- 16.6 -----[BEAR]
+      |                                |          |          |          |
+3   87.0 ----- 85.2       58.3 -----@50.0@----- 41.7       14.8 ----- 13.0
+      |          |          |          |                                |
+4  [SWAN]----- 83.4 ----- 66.5 ----- 57.9 ----- 54.0 ----- 50.2       24.1
+      |          |                     |          |          |          |
+5   91.0 ----- 82.0 ----- 71.6 ----- 61.1 ----- 53.9 ----- 46.5 ----- 35.3
+
+Swan 50.0% [=========================.........................] 50.0% Bear
+
+Swan, your move (2 gates and 3 signs left):
+sign F2 E2                                Swan 50.0% -> 68.7%
+gate E2 F2                                Swan 50.0% -> 64.6%
+sign E2 E3                                Swan 50.0% -> 62.0%
+Swan, your move (2 gates and 3 signs left):
 At D2, the Bear's best is sign B4 C4      Swan 63.9% -> 48.8%
 At C3, the Bear's best is sign B4 C4      Swan 73.1% -> 50.4%
 At E3, the Bear's best is sign B4 C4      Swan 67.1% -> 49.6%
 At D4, the Bear's best is sign B4 C4      Swan 70.7% -> 51.2%
 sign F2 E2                                Swan 50.0% -> 68.7%, outlook 50.0%
+Swan, your move (2 gates and 3 signs left):
+You turn in for the night, and leave him wandering.
 ```
 
-`--swan` and `--bear` each take `human`, `computer` or `shrewd`. A `computer` takes the move that
-gives it the best odds right now, and doesn't plan for your reply. A `shrewd` innkeeper is a computer
-that does: it always plays the move that `plan` would list first in its place.
+## Playing a night
+
+A *corner* is a junction without an inn, and each shows your chance of winning from there. The
+sleepwalker is between the `@` marks. He starts at D3, and the Swan moves first.
+
+You have two gates and three signs. On your turn, place one of them or pass, with the commands that
+the example lists. There, `hint` says that `sign F2 E2` would raise your chance from 50.0% to 68.7%,
+and you would type just that to place it. He then wanders a block, and it's your rival's turn. His
+steps differ from night to night, even in the same town.
+
+A street holds one piece, for good, and a street to an inn's door holds none. Every corner has to
+keep a way to each inn. A move that breaks these rules is refused, and you're asked again.
+
+The first inn that he reaches wins, even if pieces are still unplayed. When nobody has anything more
+to place, he walks on until he finds a bed. You're then shown his whole route, and a last map of how
+often he passed each corner. Its counts are exact up to 99,999, as in `61x`. From 100,000 they're
+whole thousands, rounded down, so `344k` means 344,000 to 344,999. From 100,000,000 they're all
+`100M+`. The route and the number of blocks are always exact.
+
+## Planning
+
+The odds after a move flatter it, since your rival moves next. `plan` gives a move's *outlook*, which
+is your chance after their best reply, averaged over the exits that he may take. In the example, the
+Bear would answer `sign F2 E2` with `sign B4 C4` wherever he went, so its outlook is only 50.0%. A
+rival who rests always passes.
+
+## Choosing a town and the innkeepers
+
+`--town` names a map by its number, and without it you get one at random. `--swan` and `--bear` each
+take `human`, `computer` or `shrewd`. A `computer` takes the move that gives it the best odds right
+now, and doesn't plan for your reply. A `shrewd` innkeeper is a computer that does: it always plays
+the move that `plan` would list first in its place.
+
+    tmp/main --bear human       # Two people share one keyboard.
+    tmp/main --bear shrewd      # You face a stronger opponent.
+    tmp/main --swan computer    # You watch the computer play itself.
 
 ## A head start
 
