@@ -29,12 +29,13 @@
 
   For the last two, the first such entry is quoted as it was typed, less the spaces around it.
 - An innkeeper who has no pieces left passes without being asked.
-- Among moves with equal chances, `hint` and the computer prefer a pass, and then a gate. Among equal
-  outlooks, `plan` keeps the order of `hint`. Both list a gate once.
-- An outlook is rounded to the nearest tenth of a percent, with halves going up.
+- Among moves with equal chances, `hint` and the computer prefer a pass, and then a gate. Among
+  equal outlooks, `plan` keeps the order of `hint`. Both list a gate once.
+- An outlook averages the chances as they're shown. It's rounded to the nearest tenth of a percent,
+  with halves going up, but never to 0.0% or 100.0%.
 - The reply that `plan` expects is the first of the rival's hints, even if the rival is shrewd.
-- For one move, `plan` lists his exits in the map's reading order, and refuses what `try` refuses, in
-  the same words.
+- For one move, `plan` lists his exits in the map's reading order, and refuses what `try` refuses,
+  in the same words.
 - Nobody waits more than two seconds for a `plan`, the next prompt or the ending, unless he walks
   many millions of blocks. The wait grows with his walk.
 - The map shows the chances of the person who is to move, or on the computer's turn, of the person

@@ -77,8 +77,9 @@ You turn in for the night, and leave him wandering.
 
 ## Playing a night
 
-A *corner* is a junction without an inn, and each shows your chance of winning from there. The
-sleepwalker is between the `@` marks. He starts at D3, and the Swan moves first.
+A *corner* is a junction without an inn, and each shows your chance of winning from there, if
+nothing more is placed. It's rounded to a tenth of a percent, but never to 0% or 100% while there's
+doubt. The sleepwalker is between the `@` marks. He starts at D3, and the Swan moves first.
 
 You have two gates and three signs. On your turn, place one of them or pass, with the commands that
 the example lists. There, `hint` says that `sign F2 E2` would raise your chance from 50.0% to 68.7%,
@@ -96,17 +97,18 @@ whole thousands, rounded down, so `344k` means 344,000 to 344,999. From 100,000,
 
 ## Planning
 
-The odds after a move flatter it, since your rival moves next. `plan` gives a move's *outlook*, which
-is your chance after their best reply, averaged over the exits that he may take. In the example, the
-Bear would answer `sign F2 E2` with `sign B4 C4` wherever he went, so its outlook is only 50.0%. A
-rival who rests always passes.
+The odds after a move flatter it, since your rival moves next. `plan` gives a move's *outlook*,
+which is your chance after their best reply, averaged over the exits that he may take. In the
+example, the Bear would answer `sign F2 E2` with `sign B4 C4` wherever he went, so its outlook is
+only 50.0%. A rival who rests always passes.
 
 ## Choosing a town and the innkeepers
 
 `--town` names a map by its number, and without it you get one at random. `--swan` and `--bear` each
 take `human`, `computer` or `shrewd`. A `computer` takes the move that gives it the best odds right
 now, and doesn't plan for your reply. A `shrewd` innkeeper is a computer that does: it always plays
-the move that `plan` would list first in its place.
+the move that `plan` would list first in its place. When two computers play, each reported turn
+appears as it's played.
 
     tmp/main --bear human       # Two people share one keyboard.
     tmp/main --bear shrewd      # You face a stronger opponent.
@@ -149,86 +151,44 @@ it. Other innkeepers, such as shrewd ones, may fare differently.
 ## What's proved, and what's tested
 
 The proofs begin once a command or an option has been read, and stop where an answer is turned into
-text. Reading and printing are only tested, and that includes splitting a head start at its commas.
-The one exception is the width of a map's figures.
+text, except for the width of a map's figures. Chances are compared as they're shown, to a tenth of
+a percent. These things are proved, and `stet prove --list-claims` gives them in full:
 
-A *corner* is a junction without an inn. A *true chance* is 100% or 0% at an inn, and at a corner
-it's the average of those at its open exits. Wherever chances are compared or go into an outlook,
-they're taken as they're shown, to a tenth of a percent.
+- **He can always find a bed.** On every map that's played, each corner has a way to both inns.
+- **The rules are kept.** A move is accepted exactly when they allow it, and is refused only for a
+  true reason. It uses just the piece that it places, and hands over the turn.
+- **Your moves are your own.** No piece is placed for you, and only your `rest` makes you rest. A
+  line that's neither an allowed move nor `rest` leaves the duel and the die as they were, and of
+  those only `quit` ends the game.
+- **A head start is free, and luck has no part in it.** It's accepted exactly when its rules allow
+  it. The night then begins with just its pieces added, and nobody has lost a piece or a turn.
+- **He walks fairly.** After each turn he goes one block, never through a gate or against a sign.
+  One roll of a die picks his exit, and each exit has as many faces. The inn where he stops wins.
+- **The odds are true.** A *true chance* is 100% or 0% at an inn, and at a corner it's the average
+  of those at its open exits. The map, the bar, the advice and the reports all use true chances.
+- **Plans are right.** `plan` names a reply that your rival may make, and none would hurt you more.
+  Each outlook is the rounded average of what those replies leave you, and the best is listed first.
+- **The computers play their best.** Each makes an allowed move. No other has better odds than a
+  `computer` innkeeper's, or a better outlook than a shrewd one's.
+- **Every chance and every count fits its junction** on the map, however long he walks.
 
-Proved, of the rules:
-- On every map that's played, both inns can be reached from every corner.
-- Every night begins with two gates and three signs for each innkeeper, the Swan to move and the
-  sleepwalker at D3, with or without a head start.
-- A head start is accepted exactly when a town is named, the list has at most four entries, and each
-  is a gate or a sign that the rules allow in that town after those before it. So luck has no part
-  in it. The night then begins with every entry's piece added to the town, and no other street
-  changed.
-- A move is accepted exactly when the rules above allow it. It changes one street, uses one of the
-  mover's pieces and hands over the turn. A pass only hands over the turn.
-- A move that's refused in play is refused for a true reason.
-- A refused move, a mistyped line, `try`, `hint`, `plan`, `map` and `help` leave the duel as it was,
-  and don't roll the die that picks his way.
-- No command but `quit` ends the game before he's in bed. (The end of input counts as `quit`.)
-- Only your own `rest` makes you rest. No piece is ever placed for you, and the game doesn't pass for
-  you while you're still asked for moves. That you're asked until you rest or run out of pieces is
-  only tested.
+The compiler keeps the die's seed inside `src/dice.stet`, and lets nothing copy the die to look
+ahead. That seed is proved to come from the system's random bytes. We take it on trust that nobody
+can predict the rolls, which come from SipHash-2-4, without it.
 
-Proved, of his walk:
-- After each turn he walks one block, never through a gate, against a sign or out of an inn. That
-  step is added to his route.
-- The winner is the inn where he lies down. The ending is told from that inn and his whole route.
-- Each turn takes one roll of a twelve-sided die, once its move is settled, and nothing else rolls
-  it. Each open exit is picked by the same number of its faces.
-- The die's seed is made from sixteen of the system's random bytes.
+The odds are checked on every call, and the game would stop if they weren't true. That they always
+pass this check is only tested, and so is the absence of other crashes. So are these things:
 
-Proved, of the odds:
-- A map has only one set of true chances. Each is rounded to within a tenth of a percent, never to
-  0% or 100% while there's doubt, and the two inns' chances add up to 100%.
-- The map, the bar, `try`, `hint`, `plan` and the report of each turn use true chances, for the right
-  inn, streets and place.
-- A reply that `plan` names is one that your rival may make there, and none that they may make would
-  leave you a lower chance.
-- Each outlook in a `plan` is the rounded average, over his exits, of your chance after your rival's
-  best reply. It's never 0% or 100%. No allowed move has a better one than the move that's listed
-  first.
-
-Proved, of the computers:
-- A `computer` plays an allowed move, and no allowed move would give it a higher true chance from
-  where he stands.
-- A shrewd innkeeper plays an allowed move, and no allowed move has a better outlook.
-- However long he walks between two prompts, a `computer` never thinks about a position twice, and a
-  shrewd innkeeper never plans twice for the same map and pieces. When two computers play, that's
-  proved between one reported turn and the next.
-
-Proved, of the maps:
-- Every chance and every count fits the six characters that a junction has, however long he walks.
-  That the rows are then put together in straight columns is only tested.
-
-Enforced by the compiler: only `src/dice.stet` can read the seed, the die can't be copied to look
-ahead, and no other part of the game can make a die with a seed of its own choosing.
-
-Checked on every call: the odds are worked out as exact fractions, and checked to be true chances
-before they're used. If they weren't, the game would stop. That they always pass this check is only
-tested, and so is the absence of other crashes.
-
-Only tested:
-- True chances describe his walk: they agree with a slow model of it, and with ten thousand
-  simulated nights.
-- What's printed, and when. A referee in the tests follows whole nights, and reads back the maps,
-  bars, chances, prompts and the final route. It checks that `hint` lists the three best moves.
-- `plan` lists three moves and every open exit, in order, as a slow model that plays each move out
-  does.
-- A `plan` or a shrewd turn takes under two seconds (about 0.4 when it was measured), and two
-  computers' turns appear as they're played.
-- The longest maze yet found, which averages 692,000 blocks, ends within two seconds. The wait grows
-  with his walk: the slowest of 1,000 nights there took 0.8 seconds, for 7 million blocks.
-- The counts on the last map agree with his route, and are shortened as described above.
-- Which entry of a bad head start is quoted, the reason that's given, and the exit code. A missing
-  `--town` is reported first.
-- The die is fair, each roll is a fresh SipHash-2-4 of a count, and nothing that's shown before he
-  moves depends on it. That nobody can predict SipHash without its seed is taken on trust.
-- Without a head start, every town starts at exactly even odds.
-- The table of head starts. `slow/advice.sh` plays each row 2,000 times, and is run by hand.
-- Which move comes first among equals: for either kind of computer, in a list, and as a reply.
-- Reading commands and options.
+- Commands and options are read correctly, and a bad head start gets the right message and exit
+  code.
+- What's printed is right, in straight columns, and appears when it should. A referee follows whole
+  nights, and reads back every map, chance, prompt and route, and the counts on the last map.
+- You're asked for moves until you rest or run out of pieces.
+- `hint` and `plan` list the three best moves, and ties are broken in the right order.
+- True chances describe his walk, as a slow model and ten thousand simulated nights show. Without a
+  head start, every town starts at exactly even odds.
+- The die is fair, and nothing that's shown before he moves depends on it.
+- A `plan` or a shrewd turn takes under two seconds, and so does a night in the longest maze yet
+  found. The wait grows with his walk: 7 million blocks took 0.8 seconds, so a far longer one would
+  pass two.
+- The table of head starts matches real nights. `slow/advice.sh` checks it, and is run by hand.
