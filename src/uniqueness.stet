@@ -126,7 +126,7 @@ proof fn stays_widest_for_a_step(map: Layout, a: Odds, b: Odds, from: Junction, 
   prove exits.sum(to => a.to_swan[to] - a.to_swan[from]) == 0  // Since a fits.
   prove exits.sum(to => b.to_swan[to] - b.to_swan[from]) == 0  // Since b fits.
   gaps_add_up(a, b, from, exits)
-  prove exits.sum(to => gap(a, b, from) - gap(a, b, to)) == 0
+  prove exits.sum(to => gap(a, b, from) - gap(a, b, to)) == 0  // So the gap is an average too.
 }
 
 proof fn gaps_add_up(a: Odds, b: Odds, from: Junction, exits: [Junction]) {
